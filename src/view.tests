@@ -1,0 +1,28 @@
+import ./samples { game_of, spade }
+
+test "the board marks the cards that a pile would take" {
+  var game = game_of(5, 7, ["K6", "", "T", "A25"])
+  game.boat = spade(7)
+  expect board(game, :plain).lines() == [
+    " Flood    ↑         Ebb     ↓        Boat",
+    "   5♠  5 or 6        7♠  7 or 6        7♠     e",
+    "",
+    "    1     2     3     4     5     6     7     8     9    10",
+    "   K♠         10♠    A♠",
+    "   6♠                2♠",
+    "   fe                5♠",
+    "                      f",
+  ]
+}
+
+test "color changes nothing but the color" (seed: u64) {
+  game = Game.shuffled(seed)
+  colored = board(game, :colored)
+  expect colored.contains("\u{1b}[31;107m")
+  var stripped = colored
+  for code in [bold_green, red_on_white, black_on_white, "0"] {
+    stripped = stripped.replace("\u{1b}[{code}m", "")
+  }
+
+  expect stripped.lines().map(line => line.trim_end()) == board(game, :plain).lines()
+}
