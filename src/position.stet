@@ -60,12 +60,12 @@ pub inline fn Position.after(self, step: Step) -> Position {
 // A set of steps, with a bit for each of `all_steps`.
 pub type Steps { bits: u64 }
 
-// The search tries the steps in this order. A card that leaves its pile's rank as it is comes
-// first, since it gives up the least.
-const level_flood = 0
-const level_ebb = source_count
-const rise = 2 * source_count
-const fall = 3 * source_count
+// The search tries the steps in this order. Playing level cards first would use up ranks that a
+// pile needs later, and takes over three times as many positions.
+const rise = 0
+const fall = source_count
+const level_flood = 2 * source_count
+const level_ebb = 3 * source_count
 const stow = 4 * source_count
 
 const all_steps: List<Step> = [flood, ebb, flood, ebb, boat].flat_map(to => {

@@ -26,12 +26,12 @@ test "a position follows the rules, and its running key is the one from scratch"
   }
 }
 
-test "level moves come first, and the boat comes last" {
+test "moves that change a pile's rank come first, and the boat comes last" {
   expect moves_of(Position.of(game_of(13, 1, ["KQ", "K", "A", "37"]))) == [
-    from_column(2, :flood),
-    from_column(3, :ebb),
     from_column(3, :flood),
     from_column(2, :ebb),
+    from_column(2, :flood),
+    from_column(3, :ebb),
     from_column(1, :boat),
   ]
 }

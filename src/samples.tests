@@ -1,4 +1,5 @@
 // Small games for the tests of several modules.
+import random
 import ./cards { Card, Rank }
 import ./rules { Game, Move, Target }
 
@@ -20,3 +21,35 @@ pub fn game_of(flood: Rank, ebb: Rank, columns: [Str]) -> Game {
 pub fn from_column(number: Int, to: Target) -> Move { Move { from: :column(number - 1), to } }
 
 pub fn from_boat(to: Target) -> Move { Move { from: :boat, to } }
+
+// Returns four columns of cards from six ranks, so that there are many moves but a plain search is
+// quick.
+pub fn small_game(seed: u64, card_count: Int = 16) -> Game {
+  var generator = random.new(seed), ranks = [12, 13, 1, 2, 3, 4]
+  var game = game_of(ranks[generator.below(3)], ranks[3 + generator.below(3)], [])
+  var columns = List.filled_by(10, index => index)
+  generator.shuffle(edit columns)
+  for at in 0..card_count {
+    game.columns[columns[at % 4]].push(spade(ranks[generator.below(6)]))
+  }
+
+  game
+}
+
+// A plain search, which tries every legal move and remembers whole games.
+pub fn can_be_won(game: Game, edit known: Map<Game, Bool>) -> Bool {
+  if known.get(game) is some(answer) { return answer }
+  answer =
+    game.is_won() or game.legal_moves().any(move => can_be_won(played(game, [move]), edit known))
+  known[game] = answer
+  answer
+}
+
+pub fn played(game: Game, moves: [Move]) -> Game {
+  var later = game
+  for move in moves {
+    later.play(move) catch e { panic("an illegal move: {e}") }
+  }
+
+  later
+}

@@ -1,0 +1,78 @@
+// A depth-first search for a win, which remembers its dead ends.
+//
+// A card moves only to the boat or to a pile, and never back, so no line of play repeats a
+// position. Whether a position is a dead end therefore doesn't depend on how it was reached.
+import ./dead_ends { DeadEnds }
+import ./position { Position, Step }
+import ./rules { Game, Move }
+
+// Each card in the columns moves at most twice.
+const longest_line = 2 * rules.column_count * rules.column_height
+
+// 2^17 buckets of 64 bytes are 8 MiB, and hold about a million dead ends.
+const table_index_bits = 17
+
+pub type Verdict = won(List<Move>) | dead_end | cut_short
+
+type Outcome = won | dead_end | cut_short
+
+pub type Solver {
+  dead_ends: DeadEnds,
+  // How many positions the latest search examined. One that's found in the table isn't counted.
+  pub readonly examined: Size = 0,
+  // The steps that the latest search won by, with the last one first.
+  line: [Step?; longest_line] = [none; longest_line],
+  line_size: Size = 0,
+}
+
+pub fn Solver.new(index_bits: dead_ends.IndexBits = table_index_bits) -> Solver {
+  Solver { dead_ends: DeadEnds.new(index_bits) }
+}
+
+pub fn Solver.forget(edit self) { @dead_ends.clear() }
+
+// Examines at most `budget` positions. The dead ends that it finds are kept for later searches.
+pub fn Solver.solve(edit self, game: Game, budget: Size) -> Verdict {
+  claim @examined <= budget
+
+  start = Position.of(game)
+  @examined = 0
+  @line_size = 0
+  if @dead_ends.has(start.key) { return :dead_end }
+  match @explore(start, budget) {
+    :won => :won(@line[..@line_size].reversed()
+      .map(step => { (step else panic("the line has no gaps")).move() }))
+    :dead_end => :dead_end
+    :cut_short => :cut_short
+  }
+}
+
+fn Solver.explore(edit self, position: Position, budget: Size) -> Outcome {
+  claim never allocates
+  claim if old @examined <= budget { @examined <= budget }
+
+  if position.is_won() { return :won }
+  if @examined >= budget { return :cut_short }
+  examined_earlier = @examined
+  @examined += 1
+
+  // The table is larger than the fast caches, so ask for all of the buckets before reading any.
+  steps = position.steps()
+  for step in steps { @dead_ends.prefetch(position.key_after(step)) }
+
+  for step in steps {
+    if @dead_ends.has(position.key_after(step)) { continue }
+    match @explore(position.after(step), budget) {
+      :dead_end => {}
+      :cut_short => return :cut_short
+      :won => {
+        @line[@line_size] = step
+        @line_size += 1
+        return :won
+      }
+    }
+  }
+
+  @dead_ends.record(position.key, min(@examined - examined_earlier, dead_ends.max_work))
+  :dead_end
+}

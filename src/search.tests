@@ -1,0 +1,98 @@
+import ./samples { can_be_won, game_of, played, small_game }
+
+const plenty = 1_000_000_000
+const roomy_table = 12
+
+fn expect_right(verdict: Verdict, game: Game, edit known: Map<Game, Bool>) {
+  match verdict {
+    :won(moves) => expect played(game, moves).is_won()
+    :dead_end => expect not can_be_won(game, edit known)
+    :cut_short => panic("the budget was large enough")
+  }
+}
+
+fn reach(game: Game, edit seen: Set<Game>) {
+  if seen.has(game) { return }
+  seen.add(game)
+  for move in game.legal_moves() { reach(played(game, [move]), edit seen) }
+}
+
+test "it finds a win just when a plain search does" (seed: u64) {
+  game = small_game(seed)
+  var solver = Solver.new(roomy_table), known = Map<Game, Bool>()
+  expect_right(solver.solve(game, plenty), game, edit known)
+}
+
+// A search that forgets nearly everything takes exponential time, so these games are smaller.
+test "it's still right with a single bucket" (seed: u64) {
+  game = small_game(seed, card_count: 9)
+  var solver = Solver.new(0), known = Map<Game, Bool>()
+  expect_right(solver.solve(game, plenty), game, edit known)
+}
+
+test "the small games include wins and losses that take some finding" {
+  var solver = Solver.new(roomy_table), wins = 0, losses = 0
+  for seed in 0..100 {
+    verdict = solver.solve(small_game(u64(seed)), plenty)
+    if solver.examined < 30 { continue }
+    if verdict is :dead_end { losses += 1 } else { wins += 1 }
+  }
+
+  expect wins >= 10 and losses >= 10
+}
+
+test "wherever a search is cut short, the table holds only true dead ends" (seed: u64) {
+  game = small_game(seed)
+  var known = Map<Game, Bool>(), games = Set<Game>()
+  reach(game, edit games)
+  winnable = games.filter(each => can_be_won(each, edit known)).map(each => Position.of(each).key)
+
+  var solver = Solver.new(roomy_table)
+  whole = solver.solve(game, plenty)
+  needed = solver.examined
+  for budget in 0..needed by 1 + needed / 20 {
+    solver.forget()
+    expect solver.solve(game, budget) == :cut_short and solver.examined == budget
+    expect not winnable.any(key => solver.dead_ends.has(key))
+    expect solver.solve(game, plenty) == whole
+  }
+}
+
+test "a budget that's just enough gives a verdict, and one less doesn't" (seed: u64) {
+  game = small_game(seed)
+  var solver = Solver.new(roomy_table)
+  whole = solver.solve(game, plenty)
+  needed = solver.examined
+  solver.forget()
+  expect solver.solve(game, needed) == whole
+  solver.forget()
+  expect solver.solve(game, needed - 1) == :cut_short
+}
+
+test "a dead end is remembered until it's forgotten" {
+  var solver = Solver.new(roomy_table)
+  game = game_of(5, 5, ["995", "995", "5"])
+  expect solver.solve(game, plenty) == :dead_end and solver.examined > 1
+  expect solver.solve(game, plenty) == :dead_end and solver.examined == 0
+  solver.forget()
+  expect solver.solve(game, plenty) == :dead_end and solver.examined > 1
+}
+
+test "a dead end's work is the number of positions examined for it" {
+  var solver = Solver.new(0)
+  game = game_of(5, 5, ["995", "995", "5"])
+  expect solver.solve(game, plenty) == :dead_end
+
+  // Newcomers that took one less push the start out only when it's the cheapest one left.
+  more = each(-1, 1)
+  for top in 1..=16 {
+    solver.dead_ends.record(u64(top) << 24, solver.examined + more)
+  }
+
+  expect solver.dead_ends.has(Position.of(game).key) == (more < 0)
+}
+
+test "a game that's already won needs no moves and no budget" {
+  var solver = Solver.new(0)
+  expect solver.solve(game_of(1, 1, []), 0) == :won([])
+}
