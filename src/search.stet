@@ -5,6 +5,7 @@
 import ./dead_ends { DeadEnds }
 import ./position { Position, Step }
 import ./rules { Game, Move }
+import ./win { Win }
 
 // Each card in the columns moves at most twice.
 const longest_line = 2 * rules.column_count * rules.column_height
@@ -12,7 +13,7 @@ const longest_line = 2 * rules.column_count * rules.column_height
 // 2^17 buckets of 64 bytes are 8 MiB, and hold about a million dead ends.
 const table_index_bits = 17
 
-pub type Verdict = won(List<Move>) | dead_end | cut_short
+pub type Verdict = won(Win) | dead_end | cut_short
 
 type Outcome = won | dead_end | cut_short
 
@@ -34,17 +35,21 @@ pub fn Solver.forget(edit self) { @dead_ends.clear() }
 // Examines at most `budget` positions. The dead ends that it finds are kept for later searches.
 pub fn Solver.solve(edit self, game: Game, budget: Size) -> Verdict {
   claim @examined <= budget
+  claim if result is :won(win) { win.game == game }
 
   start = Position.of(game)
   @examined = 0
   @line_size = 0
   if @dead_ends.has(start.key) { return :dead_end }
   match @explore(start, budget) {
-    :won => :won(@line[..@line_size].reversed()
-      .map(step => { (step else panic("the line has no gaps")).move() }))
+    :won => :won(Win.of(game, @winning_moves()) else panic("the search broke the rules"))
     :dead_end => :dead_end
     :cut_short => :cut_short
   }
+}
+
+fn Solver.winning_moves(self) -> List<Move> {
+  @line[..@line_size].reversed().map(step => (step else panic("the line has no gaps")).move())
 }
 
 fn Solver.explore(edit self, position: Position, budget: Size) -> Outcome {

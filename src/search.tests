@@ -1,3 +1,4 @@
+import random
 import ./samples { can_be_won, game_of, played, small_game }
 
 const plenty = 1_000_000_000
@@ -5,7 +6,7 @@ const roomy_table = 12
 
 fn expect_right(verdict: Verdict, game: Game, edit known: Map<Game, Bool>) {
   match verdict {
-    :won(moves) => expect played(game, moves).is_won()
+    :won(win) => expect played(game, win.moves).is_won()
     :dead_end => expect not can_be_won(game, edit known)
     :cut_short => panic("the budget was large enough")
   }
@@ -94,5 +95,18 @@ test "a dead end's work is the number of positions examined for it" {
 
 test "a game that's already won needs no moves and no budget" {
   var solver = Solver.new(0)
-  expect solver.solve(game_of(1, 1, []), 0) == :won([])
+  expect solver.solve(game_of(1, 1, []), 0) is :won(win) and win.moves.is_empty()
+}
+
+// A collision looks just like this: the table has a key whose position can in fact be won.
+test "a key collision can lose a win, but can't make a false one" (seed: u64) {
+  game = small_game(seed)
+  var solver = Solver.new(roomy_table), generator = random.new(seed)
+  while solver.solve(game, plenty) is :won(win) {
+    expect played(game, win.moves).is_won()
+    on_the_way = played(game, win.moves[..generator.below(win.moves.size)])
+    solver.dead_ends.record(Position.of(on_the_way).key, 1)
+  }
+
+  expect solver.solve(game, plenty) == :dead_end
 }

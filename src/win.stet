@@ -1,0 +1,22 @@
+// A game together with moves that win it. The only way to get one is to pass the replay.
+import ./rules { Game, Move }
+
+pub type Win { pub readonly game: Game, pub readonly moves: List<Move> }
+  claim is_winning(@game, @moves)
+
+// Returns none unless the moves win the game.
+pub fn Win.of(game: Game, moves: [Move]) -> Win? {
+  claim (result is not none) == is_winning(game, moves)
+  claim if result is some(win) { win.game == game and win.moves == moves }
+
+  if is_winning(game, moves) { Win { game, moves } } else { none }
+}
+
+pub fn is_winning(game: Game, moves: [Move]) -> Bool {
+  var replayed = game
+  for move in moves {
+    replayed.play(move) catch _ { return false }
+  }
+
+  replayed.is_won()
+}
