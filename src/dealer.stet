@@ -4,7 +4,7 @@ import ./search { Solver }
 import ./win { Win }
 
 // A win takes at least 50 positions to find, and with not many more the dealer might never stop.
-pub type Budget = Size where it >= 1000, "has to be at least 1000"
+pub type Budget = Int where it >= 1000
 
 pub const default_budget = 8_000_000
 

@@ -1,15 +1,47 @@
-// patience SEED
+// patience [SEED] [--solution] [--budget POSITIONS]
 import cli
-import ./rules { Game }
-import ./view
+import ./dealer { Budget, PassedOver }
+import ./notation
+import ./search { Solver }
+import ./view { Style }
 
-// Shows a shuffle of Ebb and Flood.
-data Options { seed: u64 }
+// Deals a game of Ebb and Flood that's known to be winnable.
+data Options {
+  seed: u64?,                              // the first shuffle to try, or else a random one
+  solution: Bool,                          // print the deal and its winning moves, and don't play
+  budget: Budget = dealer.default_budget,  // the most positions to examine in one search
+}
 
-Options is cli.Cli { seed as "SEED" }
+Options is cli.Cli { seed as "SEED", budget as "--budget POSITIONS" }
+
+// A random seed is short enough to note down.
+const random_seeds = 1_000_000
 
 fn main() -> u8 {
   options = cli.read<Options>("patience") catch e { return cli.report(e) }
-  Console.print(view.board(Game.shuffled(options.seed), :plain))
+  seed = options.seed else u64(Random.below(random_seeds))
+  var solver = Solver.new()
+  deal = dealer.deal(edit solver, seed, options.budget, passed => Console.print(excuse(passed)))
+  Console.print("Deal {deal.seed} can be won ({positions(deal.examined)} examined).\n")
+  Console.print(view.board(deal.win.game, output_style()))
+  if options.solution { Console.print("\n{notation.solution(deal.win)}") }
   0
+}
+
+fn excuse(passed: PassedOver) -> Text {
+  reason = match passed.reason {
+    :dead_end => "every line is a dead end"
+    :cut_short => "the budget ran out"
+  }
+
+  "Shuffle {passed.seed} is passed over: {reason} ({positions(passed.examined)} examined)."
+}
+
+fn positions(count: Int) -> Text {
+  "{count.with_commas()} {if count == 1 { "position" } else { "positions" }}"
+}
+
+fn output_style() -> Style {
+  wants_color = (Env.get("NO_COLOR") else "").is_empty() and Env.get("TERM") != "dumb"
+  if wants_color and Terminal.is_terminal(:output) { :colored } else { :plain }
 }

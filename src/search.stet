@@ -33,7 +33,8 @@ pub fn Solver.new(index_bits: dead_ends.IndexBits = table_index_bits) -> Solver 
 pub fn Solver.forget(edit self) { @dead_ends.clear() }
 
 // Examines at most `budget` positions. The dead ends that it finds are kept for later searches.
-pub fn Solver.solve(edit self, game: Game, budget: Size) -> Verdict {
+pub fn Solver.solve(edit self, game: Game, budget: Int) -> Verdict {
+  require budget >= 0
   claim @examined <= budget
   claim if result is :won(win) { win.game == game }
 
@@ -52,7 +53,7 @@ fn Solver.winning_moves(self) -> List<Move> {
   @line[..@line_size].reversed().map(step => (step else panic("the line has no gaps")).move())
 }
 
-fn Solver.explore(edit self, position: Position, budget: Size) -> Outcome {
+fn Solver.explore(edit self, position: Position, budget: Int) -> Outcome {
   claim never allocates
   claim if old @examined <= budget { @examined <= budget }
 

@@ -1,0 +1,39 @@
+// These tests run the real main on a simulated machine.
+import server/scenarios { run_command }
+
+fn with_tool(scene: fn()) { scenarios.run(main, autostart: false, scene) }
+
+// This also pins the shuffle, since players know a deal by its seed.
+test "it says what it passed over, and prints the deal and its solution" with scenarios {
+  with_tool(() => {
+    run = run_command("2 --budget 10000 --solution")
+    expect run.exit_code == 0 and run.stderr == ""
+    expect run.stdout.lines()[..18] == [
+      "Shuffle 2 is passed over: every line is a dead end (28 positions examined).",
+      "Shuffle 3 is passed over: the budget ran out (10,000 positions examined).",
+      "Shuffle 4 is passed over: the budget ran out (10,000 positions examined).",
+      "Shuffle 5 is passed over: every line is a dead end (364 positions examined).",
+      "Deal 6 can be won (5,629 positions examined).",
+      "",
+      " Flood    ↑         Ebb     ↓        Boat",
+      "   4♥  4 or 5        A♦  A or K         ·",
+      "",
+      "    1     2     3     4     5     6     7     8     9    10",
+      "   2♥   10♥    5♥    6♥    K♠    J♠    K♥   10♦    6♣    5♦",
+      "   Q♥    Q♣    J♣    9♠    8♠    J♥    8♦    4♦    7♥    A♠",
+      "   A♥    6♠    K♣    9♥    3♥    K♦    7♣    2♠    7♦    3♦",
+      "   5♠    8♥    4♠    9♦   10♣    Q♦    2♦    6♦    3♣    Q♠",
+      "   2♣    4♣    J♦    8♣    3♠   10♠    7♠    5♣    9♣    A♣",
+      "          f                                   f           e",
+      "",
+      "  1.  8f  5♣ to the flood",
+    ]
+  })
+}
+
+test "a bad command line is refused" with scenarios {
+  with_tool(() => {
+    run = run_command(each("-1", "x", "1 2", "18446744073709551616", "--budget 999", "--budget"))
+    expect run.exit_code == 2 and run.stdout == "" and run.stderr.starts_with("patience: ")
+  })
+}

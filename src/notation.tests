@@ -1,0 +1,13 @@
+import ./samples { from_boat, from_column, game_of }
+
+test "a solution gives each move to type, and the card that it moves" {
+  game = game_of(5, 12, ["67", "", "", "", "", "", "", "", "", "J"])
+  moves = [from_column(1, :boat), from_column(1, :flood), from_column(10, :ebb), from_boat(:flood)]
+  win = Win.of(game, moves) else panic("these win")
+  expect solution(win).lines() == [
+    "  1.  1b  7♠ to the boat",
+    "  2.  1f  6♠ to the flood",
+    "  3. 10e  J♠ to the ebb",
+    "  4.  bf  7♠ to the flood",
+  ]
+}
