@@ -1,8 +1,10 @@
 // patience [SEED] [--solution] [--budget POSITIONS]
 import cli
+import io
 import ./dealer { Budget, PassedOver }
 import ./notation
 import ./search { Solver }
+import ./session { Session }
 import ./view { Style }
 
 // Deals a game of Ebb and Flood that's known to be winnable.
@@ -23,9 +25,23 @@ fn main() -> u8 {
   var solver = Solver.new()
   deal = dealer.deal(edit solver, seed, options.budget, passed => Console.print(excuse(passed)))
   Console.print("Deal {deal.seed} can be won ({positions(deal.examined)} examined).\n")
-  Console.print(view.board(deal.win.game, output_style()))
-  if options.solution { Console.print("\n{notation.solution(deal.win)}") }
+  if options.solution {
+    Console.print("{view.board(deal.win.game, output_style())}\n\n{notation.solution(deal.win)}")
+    return 0
+  }
+
+  play(Session.new(deal.win, output_style())) catch e { return io.report(1, "patience: {e}") }
   0
+}
+
+fn play(take session: Session) {
+  Console.print("{session.screen()} Type a move such as 3f, or ? for the rules.")
+  var input = io.stdin()
+  while not session.is_over() {
+    if Terminal.is_terminal(:input) { io.write_stdout("> ") }
+    line = input.read_line() else break
+    Console.print("\n{session.respond(line.utf8_lossy())}")
+  }
 }
 
 fn excuse(passed: PassedOver) -> Text {

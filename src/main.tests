@@ -1,5 +1,5 @@
 // These tests run the real main on a simulated machine.
-import server/scenarios { run_command }
+import server/scenarios { becomes_true, run_command, start_command }
 
 fn with_tool(scene: fn()) { scenarios.run(main, autostart: false, scene) }
 
@@ -35,5 +35,44 @@ test "a bad command line is refused" with scenarios {
   with_tool(() => {
     run = run_command(each("-1", "x", "1 2", "18446744073709551616", "--budget 999", "--budget"))
     expect run.exit_code == 2 and run.stdout == "" and run.stderr.starts_with("patience: ")
+  })
+}
+
+test "typing the printed solution wins the game" with scenarios {
+  with_tool(() => {
+    seed = each(1, 6, 20)
+    printed = run_command("{seed} --solution").stdout
+    moves = printed.lines().filter(line => line.contains(" to the ")).map(line => line[5..8])
+    run = run_command("{seed}", input: moves.join("\n"))
+    expect run.exit_code == 0 and run.stdout.ends_with("You won, in {moves.size} moves!\n")
+  })
+}
+
+test "the game ends at quit or at the end of the input" with scenarios {
+  with_tool(() => {
+    quit = run_command("6", input: "8f\nundo 1\nsolution\n?\nquit\n8f\n")
+    expect quit.exit_code == 0 and quit.stdout.ends_with("to see how.\n")
+    expect quit.stdout.contains("From the deal:\n  1.  8f  5♣ to the flood\n")
+    expect quit.stdout.contains(session.help)
+    ended = run_command("6", input: "8f")
+    expect ended.exit_code == 0 and ended.stdout.ends_with("49 cards left.\n")
+  })
+}
+
+test "on a terminal, it prompts and answers each line as it comes" with scenarios {
+  with_tool(() => {
+    game = start_command("6", has_terminal: true)
+    expect becomes_true(1s, () => game.terminal_output().ends_with("> "))
+    expect game.terminal_output().contains("\u{1b}[31;107m")
+    game.type_text("8f\n")
+    expect becomes_true(1s, () => game.terminal_output().contains("49 cards left."))
+    game.type_text("q\n")
+    expect game.wait_for_exit(1s) == 0
+  })
+}
+
+test "with no seed, it picks one" with scenarios {
+  with_tool(() => {
+    expect run_command("--budget 2000").stdout.contains("50 cards left.")
   })
 }

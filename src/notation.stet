@@ -1,6 +1,6 @@
 // Moves as the player types them: a column's number or b for the boat, and then f for the flood, e
 // for the ebb or b for the boat.
-import ./rules { Game, Move }
+import ./rules { Game, Move, Source, Target }
 import ./win { Win }
 
 pub fn text(move: Move) -> Text {
@@ -27,4 +27,25 @@ pub fn solution(win: Win) -> Text {
   }
 
   lines.join("\n")
+}
+
+// A move whose target may be left for the game to work out.
+pub data TypedMove { from: Source, to: Target? }
+
+// Reads one word in lower case, such as "10e", "bf" or "3".
+pub fn parse(word: Str) -> TypedMove? {
+  if parse_source(word) is some(from) { return TypedMove { from, to: none } }
+  for to in Target.all {
+    if word.strip_suffix(to.name[..1]) is some(rest) {
+      return TypedMove { from: try parse_source(rest), to }
+    }
+  }
+
+  none
+}
+
+fn parse_source(word: Str) -> Source? {
+  if word == "b" { return :boat }
+  number = try word.parse_digits(10)
+  if 1 <= number <= rules.column_count { :column(Int(number) - 1) } else { none }
 }

@@ -11,3 +11,17 @@ test "a solution gives each move to type, and the card that it moves" {
     "  4.  bf  7♠ to the flood",
   ]
 }
+
+test "a move reads back as it's written" (move: Move) {
+  expect parse(text(move)) == TypedMove { from: move.from, to: move.to }
+}
+
+test "the target may be left out" {
+  expect parse("10") == TypedMove { from: :column(9), to: none }
+  expect parse("b") == TypedMove { from: :boat, to: none }
+}
+
+test "other words aren't moves" {
+  expect parse(each("", "f", "0f", "11", "-1e", "+1e", "1x", "1ff", "é", "99999999999999999999f"))
+    is none
+}

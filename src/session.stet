@@ -1,0 +1,140 @@
+// One player's game: it takes each line that's typed, and returns what to print.
+import ./notation { TypedMove }
+import ./rules { Game, Move, Refusal, Target }
+import ./view { Style }
+import ./win { Win }
+
+pub const help = """
+  Clear the columns and the boat. Only the last card of a column is free, and suits don't matter.
+  The flood takes its own rank or the next one up, and the ebb its own rank or the next one down.
+  Ranks go round, from king to ace. The boat holds any one card until a pile can take it.
+
+    3f  3e  3b   move column 3's card to the flood, the ebb or the boat
+    bf  be       move the boat's card to the flood or the ebb
+    3   b        move that card to the one pile that takes it. A line can hold several moves
+    undo [N]     take back a move, or N of them (u)
+    restart      go back to the deal
+    solution     show how the deal is won
+    help  quit   (? and q)
+  """
+
+pub type Session {
+  dealt: Win,
+  style: Style,
+  game: Game,
+  // The game before each move that has been made.
+  history: List<Game> = [],
+  has_quit: Bool = false,
+}
+
+// Why a line couldn't be carried out, in words for the player.
+type Complaint { message: Text }
+
+pub fn Session.new(dealt: Win, style: Style) -> Session {
+  Session { dealt, style, game: dealt.game }
+}
+
+pub fn Session.is_over(self) -> Bool { @has_quit or @game.is_won() }
+
+pub fn Session.respond(edit self, line: Str) -> Text {
+  lowered = line.lower_ascii()
+  match lowered.words().list() {
+    [] => @screen()
+    ["help" | "?"] => help
+    ["solution"] => "From the deal:\n{notation.solution(@dealt)}"
+    ["restart"] => @go_back_to(0)
+    ["undo" | "u"] => @undo("1")
+    ["undo" | "u", count] => @undo(count)
+    ["quit" | "q"] => {
+      @has_quit = true
+      "This deal could have been won. Add --solution to its number to see how."
+    }
+    words => @play_all(words)
+  }
+}
+
+pub fn Session.screen(self) -> Text { "{view.board(@game, @style)}\n\n{@status()}" }
+
+fn Session.status(self) -> Text {
+  if @game.is_won() {
+    return "You won, in {@history.size.with_noun("move", "moves")}!"
+  }
+
+  left = "{@game.cards_left().with_noun("card", "cards")} left"
+  if @game.legal_moves().is_empty() {
+    "{left}, and no moves. You can undo, restart or see the solution."
+  } else {
+    "{left}."
+  }
+}
+
+fn Session.undo(edit self, count_text: Str) -> Text {
+  if @history.is_empty() { return "There's no move to undo." }
+  if count_text.to_int() is some(count) and 1 <= count <= @history.size {
+    @go_back_to(@history.size - count)
+  } else {
+    "You can undo from 1 to {@history.size} moves."
+  }
+}
+
+fn Session.go_back_to(edit self, moves_made: Size) -> Text {
+  if moves_made < @history.size {
+    @game = @history[moves_made]
+    @history.truncate(moves_made)
+  }
+
+  @screen()
+}
+
+// Stops at the first word that can't be played, and keeps the moves before it.
+fn Session.play_all(edit self, words: [Str]) -> Text {
+  for at, word in words {
+    @play(word) catch complaint {
+      if at == 0 { return complaint.message }
+      return "{@screen()}\nStopped after {at.with_noun("move", "moves")}. {complaint.message}"
+    }
+  }
+
+  @screen()
+}
+
+fn Session.play(edit self, word: Str) {
+  typed = notation.parse(word)
+    else fail Complaint { message: "That's not a move. Type ? for help." }
+  move = Move { from: typed.from, to: typed.to else only_pile(@game, typed) }
+  earlier = @game
+  @game.play(move) catch refusal {
+    fail Complaint { message: explained(earlier, move, refusal) }
+  }
+
+  @history.push(earlier)
+}
+
+// The boat is never chosen for the player, since a slip of the finger would fill it.
+fn only_pile(game: Game, typed: TypedMove) -> Target {
+  card = game.card_at(typed.from) else fail Complaint { message: no_card }
+  to_flood = Move { from: typed.from, to: :flood }
+  to_ebb = Move { from: typed.from, to: :ebb }
+  match (game.refusal(to_flood), game.refusal(to_ebb)) {
+    (none, some(_)) => :flood
+    (some(_), none) => :ebb
+    (some(_), some(_)) => fail Complaint { message: "Neither pile takes {card.name()}." }
+    (none, none) => {
+      choices = "{notation.text(to_flood)} or {notation.text(to_ebb)}"
+      fail Complaint { message: "Both piles take {card.name()}, so type {choices}." }
+    }
+  }
+}
+
+const no_card = "There's no card there."
+
+fn explained(game: Game, move: Move, refusal: Refusal) -> Text {
+  match refusal {
+    :no_card => no_card
+    :boat_is_full => "The boat is full."
+    :wrong_rank => {
+      ranks = if move.to == :flood { game.flood_ranks() } else { game.ebb_ranks() }
+      "The {move.to.name} takes only {view.either_rank(ranks)}."
+    }
+  }
+}
