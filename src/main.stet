@@ -30,7 +30,10 @@ fn main() -> u8 {
     return 0
   }
 
-  play(Session.new(deal.win, output_style())) catch e { return io.report(1, "patience: {e}") }
+  play(Session.new(deal.win, solver, options.budget, output_style())) catch e {
+    return io.report(1, "patience: {e}")
+  }
+
   0
 }
 

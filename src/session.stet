@@ -1,6 +1,8 @@
 // One player's game: it takes each line that's typed, and returns what to print.
+import ./hints { Adviser }
 import ./notation { TypedMove }
 import ./rules { Game, Move, Refusal, Target }
+import ./search { Solver }
 import ./view { Style }
 import ./win { Win }
 
@@ -14,12 +16,14 @@ pub const help = """
     3   b        move that card to the one pile that takes it. A line can hold several moves
     undo [N]     take back a move, or N of them (u)
     restart      go back to the deal
+    hint         show a winning move, or how far back the game can still be won (h)
     solution     show how the deal is won
     help  quit   (? and q)
   """
 
 pub type Session {
   dealt: Win,
+  adviser: Adviser,
   style: Style,
   game: Game,
   // The game before each move that has been made.
@@ -30,8 +34,8 @@ pub type Session {
 // Why a line couldn't be carried out, in words for the player.
 type Complaint { message: Text }
 
-pub fn Session.new(dealt: Win, style: Style) -> Session {
-  Session { dealt, style, game: dealt.game }
+pub fn Session.new(dealt: Win, take solver: Solver, budget: Int, style: Style) -> Session {
+  Session { dealt, adviser: Adviser.new(dealt, solver, budget), style, game: dealt.game }
 }
 
 pub fn Session.is_over(self) -> Bool { @has_quit or @game.is_won() }
@@ -41,6 +45,7 @@ pub fn Session.respond(edit self, line: Str) -> Text {
   match lowered.words().list() {
     [] => @screen()
     ["help" | "?"] => help
+    ["hint" | "h"] => @hint()
     ["solution"] => "From the deal:\n{notation.solution(@dealt)}"
     ["restart"] => @go_back_to(0)
     ["undo" | "u"] => @undo("1")
@@ -62,9 +67,18 @@ fn Session.status(self) -> Text {
 
   left = "{@game.cards_left().with_noun("card", "cards")} left"
   if @game.legal_moves().is_empty() {
-    "{left}, and no moves. You can undo, restart or see the solution."
+    "{left}, and no moves. Try hint, undo or restart."
   } else {
     "{left}."
+  }
+}
+
+fn Session.hint(edit self) -> Text {
+  if @game.is_won() { return @status() }
+  match @adviser.hint(@history, @game) {
+    :play(move) => "Play {notation.text(move)}, {notation.described(@game, move)}."
+    :lost(back) => "The search finds no win from here. After undo {back}, there is one."
+    :unsure(back) => "The search ran out of budget. Ask again to go on, or undo {back} to be sure."
   }
 }
 

@@ -4,7 +4,7 @@ import ./samples { from_boat, from_column, game_of, played }
 fn new_session() -> Session {
   game = game_of(5, 12, ["67", "J"])
   moves = [from_column(1, :boat), from_column(1, :flood), from_boat(:flood), from_column(2, :ebb)]
-  Session.new(Win.of(game, moves) else panic("these win"), :plain)
+  Session.new(Win.of(game, moves) else panic("these win"), Solver.new(4), 1000, :plain)
 }
 
 test "a game is played to its end, in either case and with or without targets" {
@@ -32,7 +32,7 @@ test "a mistake is explained, and changes nothing" {
 
 test "the player chooses when both piles take a card" {
   win = Win.of(game_of(5, 7, ["6"]), [from_column(1, :ebb)]) else panic("this wins")
-  var session = Session.new(win, :plain)
+  var session = Session.new(win, Solver.new(4), 1000, :plain)
   expect session.respond("1") == "Both piles take 6♠, so type 1f or 1e."
 }
 
@@ -62,9 +62,9 @@ test "a player with no moves is told so" {
     from_column(2, :flood),
     from_column(1, :flood),
   ])
-  var session = Session.new(win else panic("these win"), :plain)
+  var session = Session.new(win else panic("these win"), Solver.new(4), 1000, :plain)
   expect session.respond("1b 2f 1f")
-    .ends_with("1 card left, and no moves. You can undo, restart or see the solution.")
+    .ends_with("1 card left, and no moves. Try hint, undo or restart.")
 }
 
 test "any typing leaves the game as the rules made it" (words: List<Text>, moves: List<Move>) {
@@ -76,4 +76,22 @@ test "any typing leaves the game as the rules made it" (words: List<Text>, moves
     model.play(move) catch _ {}
     expect session.game == model
   }
+}
+
+test "a hint gives a move, or how many to undo" {
+  var session = new_session()
+  expect session.respond("hint") == "Play 1b, 7♠ to the boat."
+  _ = session.respond("2e")
+  expect session.respond("h") == "Play 1b, 7♠ to the boat."
+
+  moves = [from_column(1, :flood), from_column(2, :flood), from_column(1, :flood)]
+  win = Win.of(game_of(5, 1, ["75", "6"]), moves) else panic("these win")
+  session = Session.new(win, Solver.new(4), 1000, :plain)
+  _ = session.respond("1b 2f 1f")
+  expect session.respond("h") == "The search finds no win from here. After undo 2, there is one."
+
+  session = Session.new(win, Solver.new(4), 0, :plain)
+  _ = session.respond("1b")
+  expect session.respond("h")
+    == "The search ran out of budget. Ask again to go on, or undo 1 to be sure."
 }

@@ -20,3 +20,16 @@ pub fn is_winning(game: Game, moves: [Move]) -> Bool {
 
   replayed.is_won()
 }
+
+// Returns the rest of this win, if its moves pass through that game.
+pub fn Win.resumed_at(self, game: Game) -> Win? {
+  claim if result is some(rest) { rest.game == game }
+
+  var reached = copy @game
+  for at, move in @moves {
+    if reached == game { return Win.of(game, @moves[at..]) }
+    reached.play(move) catch _ { panic("a win's moves are legal") }
+  }
+
+  Win.of(game, [])
+}
