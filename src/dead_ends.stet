@@ -42,6 +42,16 @@ pub inline fn DeadEnds.has(self, key: u64) -> Bool {
 // Stores a key that `has` didn't find, in place of its bucket's cheapest entry.
 pub inline fn DeadEnds.record(edit self, key: u64, work: Work) {
   claim @has(key)
+  claim @buckets.size == old @buckets.size
+
+  // Only one entry is given up, and none in its bucket took less work.
+  claim every index, bucket in old @buckets {
+    every slot, entry in bucket {
+      @buckets[index][slot] == entry or (index == @home(key) and slot == cheapest_slot(bucket))
+    }
+  }
+
+  claim any entry in @buckets[@home(key)] { is_entry_for(entry, key) and work_of(entry) == work }
 
   home = @home(key)
   slot = cheapest_slot(@buckets[home])

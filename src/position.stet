@@ -19,9 +19,11 @@ type Lane = Int where 0 <= it < lane_count
 type Lanes = [u32; lane_count]
 
 pub type Position { pub readonly key: u64, lanes: Lanes }
+  claim @key == whole_key(@lanes, lane_count)
+  claim @lanes[boat] < 16 and @lanes[flood] < 16 and @lanes[ebb] < 16
 
 // A move, as the lanes that it's between.
-pub type Step { from: Lane, to: Lane } where from <= boat <= to
+pub type Step { from: Lane, to: Lane } where from <= boat <= to and from != to
 
 pub fn Position.of(game: Game) -> Position {
   var lanes: Lanes = [0; lane_count]
@@ -51,9 +53,19 @@ pub inline fn Position.key_after(self, step: Step) -> u64 {
 }
 
 pub inline fn Position.after(self, step: Step) -> Position {
+  claim result.key == @key_after(step)
+
   var lanes = @lanes
-  lanes[step.to] = @lanes[step.from] & 15
   lanes[step.from] = @lanes[step.from] >> 4
+  spec halfway = lanes
+  lanes[step.to] = @lanes[step.from] & 15
+  spec lifted = top_key(step.from, @lanes[step.from])
+  spec landed = top_key(step.to, @lanes[step.to]) ^ top_key(step.to, lanes[step.to])
+  proof free_card_comes_off(step.from, @lanes[step.from])
+  proof single_card(step.to, @lanes[step.to])
+  proof single_card(step.to, lanes[step.to])
+  proof one_lane_changes(@lanes, halfway, step.from, lifted, lane_count)
+  proof one_lane_changes(halfway, lanes, step.to, landed, lane_count)
   Position { key: @key_after(step), lanes }
 }
 
@@ -69,7 +81,7 @@ const level_ebb = 3 * source_count
 const stow = 4 * source_count
 
 const all_steps: List<Step> = [flood, ebb, flood, ebb, boat].flat_map(to => {
-  List.filled_by(source_count, from => Step { from, to })
+  List.filled_by(min(to, source_count), from => Step { from, to })
 })
 
 // Returns every legal move to a pile, and those to the boat that free a card which a pile would
@@ -146,14 +158,61 @@ inline fn top_key(lane: Lane, stack: u32) -> u64 {
 }
 
 fn key_from_scratch(lanes: Lanes) -> u64 {
+  claim result == whole_key(lanes, lane_count)
+
   var key: u64 = 0
   for lane in 0..lane_count {
+    invariant key == whole_key(lanes, lane)
+
     var stack = lanes[lane]
     while stack != 0 {
+      invariant key ^ stack_key(lane, stack) == whole_key(lanes, lane + 1)
+
       key ^= top_key(lane, stack)
       stack >>= 4
     }
   }
 
   key
+}
+
+// The xor of the numbers for all of the cards in the first `count` lanes.
+spec fn whole_key(lanes: Lanes, count: Int) -> u64 {
+  if not 0 < count <= lane_count { return 0 }
+  whole_key(lanes, count - 1) ^ stack_key(count - 1, lanes[count - 1])
+}
+
+spec fn stack_key(lane: Lane, stack: u32) -> u64 {
+  if stack == 0 { 0 } else { top_key(lane, stack) ^ stack_key(lane, stack >> 4) }
+}
+
+// When one lane changes, the whole key changes by just as much as that lane's does.
+proof fn one_lane_changes(earlier: Lanes, later: Lanes, lane: Lane, change: u64, count: Int) {
+  require 0 <= count <= lane_count
+  require every other in 0..lane_count { other == lane or later[other] == earlier[other] }
+  require stack_key(lane, later[lane]) == stack_key(lane, earlier[lane]) ^ change
+  claim if lane >= count { whole_key(later, count) == whole_key(earlier, count) }
+  claim if lane < count {
+    whole_key(later, count) == whole_key(earlier, count) ^ change
+  }
+
+  if count > 0 {
+    one_lane_changes(earlier, later, lane, change, count - 1)
+    xor_regroups(whole_key(earlier, count - 1), stack_key(count - 1, earlier[count - 1]), change)
+  }
+}
+
+proof fn xor_regroups(a: u64, b: u64, c: u64) {
+  claim a ^ (b ^ c) == (a ^ b) ^ c and (a ^ c) ^ b == (a ^ b) ^ c by bits
+}
+
+proof fn free_card_comes_off(lane: Lane, stack: u32) {
+  claim stack_key(lane, stack >> 4) == stack_key(lane, stack) ^ top_key(lane, stack)
+}
+
+proof fn single_card(lane: Lane, stack: u32) {
+  require stack < 16
+  claim stack_key(lane, stack) == top_key(lane, stack)
+
+  free_card_comes_off(lane, stack)
 }

@@ -38,6 +38,11 @@ pub fn Solver.solve(edit self, game: Game, budget: Int) -> Verdict {
   claim @examined <= budget
   claim if result is :won(win) { win.game == game }
 
+  // Once any part of the search has been cut short, nothing more is recorded, and it says so.
+  claim before DeadEnds.record(_, _, _) { Solver.explore never returned :cut_short }
+  claim if Solver.explore returned :cut_short { result is :cut_short }
+  claim if result is :cut_short { @examined == budget }
+
   start = Position.of(game)
   @examined = 0
   @line_size = 0
@@ -56,6 +61,15 @@ fn Solver.winning_moves(self) -> List<Move> {
 fn Solver.explore(edit self, position: Position, budget: Int) -> Outcome {
   claim never allocates
   claim if old @examined <= budget { @examined <= budget }
+
+  // A position that there's no budget for is cut short, and so is each one that led to it.
+  claim if old @examined >= budget and not position.is_won() {
+    result == :cut_short and DeadEnds.record never called
+  }
+
+  claim result == :cut_short or Solver.explore never returned :cut_short
+  claim if result == :cut_short { @examined >= budget }
+  claim before DeadEnds.record(_, _, _) { Solver.explore never returned :cut_short }
 
   if position.is_won() { return :won }
   if @examined >= budget { return :cut_short }
