@@ -59,9 +59,10 @@ pub inline fn Position.after(self, step: Step) -> Position {
   lanes[step.from] = @lanes[step.from] >> 4
   spec halfway = lanes
   lanes[step.to] = @lanes[step.from] & 15
+
+  // The key changes in the lane that the card left, and then in the one that it went to.
   spec lifted = top_key(step.from, @lanes[step.from])
   spec landed = top_key(step.to, @lanes[step.to]) ^ top_key(step.to, lanes[step.to])
-  proof free_card_comes_off(step.from, @lanes[step.from])
   proof single_card(step.to, @lanes[step.to])
   proof single_card(step.to, lanes[step.to])
   proof one_lane_changes(@lanes, halfway, step.from, lifted, lane_count)
@@ -101,8 +102,6 @@ pub inline fn Position.steps(self) -> Steps {
   if @lanes[boat] == 0 { bits |= freeing << stow }
   Steps { bits }
 }
-
-pub inline fn Steps.is_empty(self) -> Bool { @bits == 0 }
 
 pub Steps is Iterator {
   inline fn next(edit self) -> Step? {
@@ -206,13 +205,7 @@ proof fn xor_regroups(a: u64, b: u64, c: u64) {
   claim a ^ (b ^ c) == (a ^ b) ^ c and (a ^ c) ^ b == (a ^ b) ^ c by bits
 }
 
-proof fn free_card_comes_off(lane: Lane, stack: u32) {
-  claim stack_key(lane, stack >> 4) == stack_key(lane, stack) ^ top_key(lane, stack)
-}
-
 proof fn single_card(lane: Lane, stack: u32) {
   require stack < 16
   claim stack_key(lane, stack) == top_key(lane, stack)
-
-  free_card_comes_off(lane, stack)
 }
