@@ -87,7 +87,7 @@ fn Session.undo(edit self, count_text: Str) -> Text {
   if count_text.to_int() is some(count) and 1 <= count <= @history.size {
     @go_back_to(@history.size - count)
   } else {
-    "You can undo from 1 to {@history.size} moves."
+    "You can undo up to {@history.size.with_noun("move", "moves")}."
   }
 }
 

@@ -48,7 +48,7 @@ test "undo and restart go back" {
   after_one = session.respond("1b")
   after_two = session.respond("1f")
   _ = session.respond("2e")
-  expect session.respond(each("undo 0", "u 4", "u -1", "u x")) == "You can undo from 1 to 3 moves."
+  expect session.respond(each("undo 0", "u 4", "u -1", "u x")) == "You can undo up to 3 moves."
   expect session.respond("u") == after_two
   _ = session.respond("bf")
   expect session.respond("undo 2") == after_one
