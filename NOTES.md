@@ -12,3 +12,13 @@
 5. A full bucket gives up only the entry that took the least work.
 6. A search stops at its budget, and its memory doesn't grow however long it runs.
 7. The same seed and budget always give the same deal.
+
+## Other rules
+- The budget is at least 1,000, since with much less the dealer might never find a deal. It applies to each shuffle, and to each of a hint's searches.
+- A seed is from 0 to 2^64 - 1, and the last is followed by 0. With none given, the first is random and below a million.
+- A move may leave out its target if just one pile takes the card. The boat is never chosen that way.
+- A line may hold several moves. It stops at the first that can't be played, and keeps those before it.
+- A hint gives a move from a win that has passed the replay. If it finds none, it says how many moves to undo to reach one, and whether the budget ran out. Dead ends are kept between hints.
+- `solution` shows the win from the deal, wherever the player has got to.
+- The program exits with 0 at a win, at `quit` or at the end of its input, with 1 if it can't read its input, and with 2 for a bad command line. Nothing is saved.
+- Cards are colored only on a terminal, and not if NO_COLOR is set or TERM is dumb.
