@@ -46,7 +46,7 @@ Dead ends go in a table of 8 MiB, under their Zobrist keys. A bucket is eight en
 **Proved**
 - The game takes every legal move and no other. A move shifts just that card, and a refused one changes nothing.
 - The running key always equals the xor of the numbers for all of the position's cards.
-- A search that reaches a position that it has no budget for ends as cut short, and records no dead end from then on. It never examines more than its budget.
+- A search that reaches a position that it has no budget for ends as cut short, and records no dead end from then on. Its count of positions never passes the budget.
 - Recording a dead end replaces one entry at most, and none in that bucket took less work.
 - The table keeps its size, and the search allocates nothing as it explores.
 
@@ -54,7 +54,7 @@ Dead ends go in a table of 8 MiB, under their Zobrist keys. A bucket is eight en
 - An offered deal's moves are replayed on its seed's shuffle, under the plain rules, and have to win. It's proved that no deal is made without that check. So a key collision can lose a win, but can't make a false one. The replay's own loop is only tested.
 
 **Only tested**
-- That the packed position follows the rules, and that the search finds a win whenever there is one, against a plain search on small games. So are the count of work, and that what's left in the table after a cut is truly lost.
+- That the packed position follows the rules, and that the search finds a win whenever there is one, against a plain search on small games. So are the counts of positions and of work, and that what's left in the table after a cut is truly lost.
 - The shuffle, that a seed repeats its deal, the hints, and all that's typed and shown.
 
 The speed, the peak memory and that the buckets start on cache lines were measured by hand.
