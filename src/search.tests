@@ -1,4 +1,5 @@
 import random
+import ./plain_search { PlainSolver }
 import ./samples { can_be_won, game_of, played, small_game }
 
 const plenty = 1_000_000_000
@@ -29,6 +30,31 @@ test "it's still right with a single bucket" (seed: u64) {
   game = small_game(seed, card_count: 9)
   var solver = Solver.new(0), known = Map<Game, Bool>()
   expect_right(solver.solve(game, plenty), game, edit known)
+}
+
+// Plays at random and searches at each point, keeping the dead ends as hints do.
+fn expect_plain_answers(start: Game, index_bits: dead_ends.IndexBits, budget: Int, seed: u64) {
+  var solver = Solver.new(index_bits), plain = PlainSolver.new(index_bits)
+  var game = start, generator = random.new(seed)
+  for _ in 0..4 {
+    expect solver.solve(game, budget) == plain.solve(game, budget)
+    expect solver.examined == plain.examined
+    for _ in 0..generator.below(4) {
+      if generator.choice(game.legal_moves()) is some(move) { game = played(game, [move]) }
+    }
+  }
+}
+
+test "on small games, it gives the plain search's verdicts, lines and counts" (seed: u64) {
+  expect_plain_answers(small_game(seed), Int(seed % 6), 400, seed)
+}
+
+test "on any shuffle, it gives the plain search's verdicts, lines and counts" (seed: u64) {
+  expect_plain_answers(Game.shuffled(seed), Int(seed % 6), 400, seed)
+}
+
+test "it agrees with the plain search on real deals that overflow the table" {
+  expect_plain_answers(Game.shuffled(each(u64(5), 6, 98, 220)), 8, 8000, 0)
 }
 
 test "the small games include wins and losses that take some finding" {
