@@ -1,211 +1,203 @@
-// A game packed into 64 bytes for the search, with its Zobrist key.
+// A game packed into bit sets for the search, with its Zobrist key.
 //
-// Each place that holds cards is a lane: a stack of ranks in a u32, four bits each, with the free
-// card lowest. Suits are dropped, since no rule looks at them. The key is the xor of one random
-// number for each card, chosen by its lane, its height and its rank. So it depends on nothing but
-// the position, and a move changes it by three xors.
+// Each place where a card can lie is a spot, with a bit of its own: five for each column, and one
+// for each rank that the boat can hold. Cards never move between columns, so a layout can work out
+// once what each spot's card does to a position, and a move is then two xors. Suits are dropped,
+// since no rule looks at them.
+//
+// The key is the xor of one random number for each card, chosen by its place, its height and its
+// rank. So it depends on nothing but the position, and not on where the search began.
 import random
-import ./cards { Card }
-import ./rules { Game, Move }
+import ./cards { Rank }
+import ./rules { Game, Move, Target }
 
-// The columns come first.
-const boat = rules.column_count
-const flood = boat + 1
-const ebb = boat + 2
-const lane_count = ebb + 1
-const source_count = boat + 1
+// The columns' spots come first, each column's from the bottom up.
+const first_boat_spot = rules.column_count * rules.column_height
 
-type Lane = Int where 0 <= it < lane_count
-type Lanes = [u32; lane_count]
+type Spot = Int where 0 <= it < 64
 
-pub type Position { pub readonly key: u64, lanes: Lanes }
-  claim @key == whole_key(@lanes, lane_count)
-  claim @lanes[boat] < 16 and @lanes[flood] < 16 and @lanes[ebb] < 16
-
-// A move, as the lanes that it's between.
-pub type Step { from: Lane, to: Lane } where from <= boat <= to and from != to
+// `free` has the spots of the last card of each column, and of the boat's card.
+pub data Position { key: u64, free: u64, flood: Rank, ebb: Rank }
 
 pub fn Position.of(game: Game) -> Position {
-  var lanes: Lanes = [0; lane_count]
+  var key = pile_key(flood, game.flood.rank) ^ pile_key(ebb, game.ebb.rank), free: u64 = 0
   for index, column in game.columns {
-    for card in column { lanes[index] = (lanes[index] << 4) | u32(card.rank) }
+    for depth, card in column { key ^= spot_key(column_spot(index, depth), card.rank) }
+    if not column.is_empty() { free |= bit(column_spot(index, column.size - 1)) }
   }
 
-  if game.boat is some(card) { lanes[boat] = u32(card.rank) }
-  lanes[flood] = u32(game.flood.rank)
-  lanes[ebb] = u32(game.ebb.rank)
-  Position { key: key_from_scratch(lanes), lanes }
-}
-
-pub inline fn Position.is_won(self) -> Bool {
-  var held: u32 = 0
-  for lane in 0..source_count { held |= @lanes[lane] }
-  held == 0
-}
-
-// Lets the search look a position up without building it.
-pub inline fn Position.key_after(self, step: Step) -> u64 {
-  source = @lanes[step.from]
-  @key
-    ^ top_key(step.from, source)
-    ^ top_key(step.to, @lanes[step.to])
-    ^ top_key(step.to, source & 15)
-}
-
-pub inline fn Position.after(self, step: Step) -> Position {
-  claim result.key == @key_after(step)
-
-  var lanes = @lanes
-  lanes[step.from] = @lanes[step.from] >> 4
-  spec halfway = lanes
-  lanes[step.to] = @lanes[step.from] & 15
-
-  // The key changes in the lane that the card left, and then in the one that it went to.
-  spec lifted = top_key(step.from, @lanes[step.from])
-  spec landed = top_key(step.to, @lanes[step.to]) ^ top_key(step.to, lanes[step.to])
-  proof single_card(step.to, @lanes[step.to])
-  proof single_card(step.to, lanes[step.to])
-  proof one_lane_changes(@lanes, halfway, step.from, lifted, lane_count)
-  proof one_lane_changes(halfway, lanes, step.to, landed, lane_count)
-  Position { key: @key_after(step), lanes }
-}
-
-// A set of steps, with a bit for each of `all_steps`.
-pub type Steps { bits: u64 }
-
-// The search tries the steps in this order. Playing level cards first would use up ranks that a
-// pile needs later, and takes over three times as many positions.
-const rise = 0
-const fall = source_count
-const level_flood = 2 * source_count
-const level_ebb = 3 * source_count
-const stow = 4 * source_count
-
-const all_steps: List<Step> = [flood, ebb, flood, ebb, boat].flat_map(to => {
-  List.filled_by(min(to, source_count), from => Step { from, to })
-})
-
-// Returns every legal move to a pile, and those to the boat that free a card which a pile would
-// take at once. That loses no win, since any other move to the boat can wait until the card under
-// it is wanted, or else isn't needed.
-pub inline fn Position.steps(self) -> Steps {
-  flood_uses = flood_steps[@lanes[flood] & 15]
-  ebb_uses = ebb_steps[@lanes[ebb] & 15]
-  var bits: u64 = 0, freeing: u64 = 0
-  for lane in 0..source_count {
-    top = @lanes[lane] & 15
-    under = (@lanes[lane] >> 4) & 15
-    bits |= (flood_uses[top] | ebb_uses[top]) <<% lane
-    freeing |= u64((flood_uses[under] | ebb_uses[under]) != 0) << lane
+  if game.boat is some(card) {
+    key ^= spot_key(boat_spot(card.rank), card.rank)
+    free |= bit(boat_spot(card.rank))
   }
 
-  if @lanes[boat] == 0 { bits |= freeing << stow }
-  Steps { bits }
+  Position { key, free, flood: game.flood.rank, ebb: game.ebb.rank }
 }
 
-pub Steps is Iterator {
-  inline fn next(edit self) -> Step? {
-    if @bits == 0 { return none }
-    step = all_steps[@bits.trailing_zeros()]
-    @bits &= @bits - 1
-    step
-  }
+pub inline fn Position.is_won(self) -> Bool { @free == 0 }
+
+// The kinds of move, in the order that the search tries them. Playing level cards first would use
+// up ranks that a pile needs later, and takes over three times as many positions.
+pub table Kind | to: Target {
+  rise         | :flood
+  fall         | :ebb
+  level_flood  | :flood
+  level_ebb    | :ebb
+  stow         | :boat
 }
+
+pub data Step { kind: Kind, from: Spot }
 
 pub fn Step.move(self) -> Move {
   Move {
-    from: if @from == boat { :boat } else { :column(@from) },
-    to: if @to == flood { :flood } else if @to == ebb { :ebb } else { :boat },
+    from: if @from >= first_boat_spot { :boat } else { :column(@from / rules.column_height) },
+    to: @kind.to,
   }
 }
 
-// By a pile's rank and then a card's, the step that the card could make from the first column.
-type StepsByRank = [[u64; 16]; 16]
+type ByRank<T> = [T; cards.king + 1]
+type BySpot = [u64; 64]
 
-const flood_steps: StepsByRank = steps_by_rank(level_flood, rise, cards.rank_above)
-const ebb_steps: StepsByRank = steps_by_rank(level_ebb, fall, cards.rank_below)
-
-fn steps_by_rank(level: Int, onward: Int, next_rank: fn(cards.Rank) -> cards.Rank) -> StepsByRank {
-  var steps: StepsByRank = [[0; 16]; 16]
-  for rank in cards.ace..=cards.king {
-    steps[rank][rank] = u64(1) << level
-    steps[rank][next_rank(rank)] = u64(1) << onward
-  }
-
-  steps
+// What the search needs to know about the cards of one game, and of those that it leads to.
+pub type Layout {
+  // By a pile's rank, the spots of the cards that it takes.
+  level: ByRank<u64> = [0; 14],
+  above: ByRank<u64> = [0; 14],
+  below: ByRank<u64> = [0; 14],
+  // By a pile's rank, the spots of the cards that lie on one that it takes.
+  blocks_flood: ByRank<u64> = [0; 14],
+  blocks_ebb: ByRank<u64> = [0; 14],
+  // By spot, what moving its card does to the key.
+  rise_key: BySpot = [0; 64],
+  fall_key: BySpot = [0; 64],
+  level_key: BySpot = [0; 64],
+  stow_key: BySpot = [0; 64],
+  // By spot, what moving its card to a pile or to the boat does to the free spots.
+  played_free: BySpot = [0; 64],
+  stowed_free: BySpot = [0; 64],
 }
 
-// By lane, by how many cards the lane holds, and by the rank of the free one.
-type CardKeys = [[[u64; 16]; 9]; lane_count]
+pub fn Layout.empty() -> Layout { Layout {} }
+
+pub fn Layout.of(game: Game) -> Layout {
+  var layout = Layout {}
+  for index, column in game.columns {
+    for depth, card in column {
+      under = if depth > 0 { column[depth - 1].rank } else { none }
+      layout.add(column_spot(index, depth), card.rank, under)
+    }
+  }
+
+  for rank in cards.ace..=cards.king { layout.add(boat_spot(rank), rank, none) }
+  layout
+}
+
+fn Layout.add(edit self, spot: Spot, rank: Rank, rank_under: Rank?) {
+  (below, above) = (cards.rank_below(rank), cards.rank_above(rank))
+  @level[rank] |= bit(spot)
+  @above[below] |= bit(spot)
+  @below[above] |= bit(spot)
+
+  lifted = spot_key(spot, rank)
+  @level_key[spot] = lifted
+  @rise_key[spot] = lifted ^ pile_key(flood, below) ^ pile_key(flood, rank)
+  @fall_key[spot] = lifted ^ pile_key(ebb, above) ^ pile_key(ebb, rank)
+  @stow_key[spot] = lifted ^ spot_key(boat_spot(rank), rank)
+
+  @played_free[spot] = bit(spot)
+  if rank_under is some(under) {
+    @played_free[spot] |= bit(spot - 1)
+    for pile in [under, cards.rank_below(under)] { @blocks_flood[pile] |= bit(spot) }
+    for pile in [under, cards.rank_above(under)] { @blocks_ebb[pile] |= bit(spot) }
+  }
+
+  @stowed_free[spot] = @played_free[spot] | bit(boat_spot(rank))
+}
+
+// Returns every legal move of that kind, except that one to the boat has to free a card which a
+// pile would take at once. That loses no win, since any other move to the boat can wait until the
+// card under it is wanted, or else isn't needed.
+pub inline fn Layout.steps(self, position: Position, kind: Kind) -> Steps {
+  wanted = match kind {
+    :rise => @above[position.flood]
+    :fall => @below[position.ebb]
+    :level_flood => @level[position.flood]
+    :level_ebb => @level[position.ebb]
+    :stow => {
+      // This is all ones if the boat is empty. A branch here would often be mispredicted.
+      if_empty = u64(0) -% u64(position.free < bit(first_boat_spot))
+      (@blocks_flood[position.flood] | @blocks_ebb[position.ebb]) & if_empty
+    }
+  }
+
+  Steps { kind, spots: position.free & wanted }
+}
+
+pub type Steps { kind: Kind, spots: u64 }
+
+pub Steps is Iterator {
+  inline fn next(edit self) -> Step? {
+    if @spots == 0 { return none }
+    from = @spots.trailing_zeros()
+    @spots &= @spots - 1
+    Step { kind: @kind, from }
+  }
+}
+
+// Lets the search look a position up without building it.
+pub inline fn Layout.key_after(self, position: Position, step: Step) -> u64 {
+  position.key ^ match step.kind {
+    :rise => @rise_key[step.from]
+    :fall => @fall_key[step.from]
+    :level_flood | :level_ebb => @level_key[step.from]
+    :stow => @stow_key[step.from]
+  }
+}
+
+pub inline fn Layout.after(self, position: Position, step: Step) -> Position {
+  claim result.key == @key_after(position, step)
+
+  freed = if step.kind == :stow { @stowed_free[step.from] } else { @played_free[step.from] }
+  Position {
+    key: @key_after(position, step),
+    free: position.free ^ freed,
+    flood: if step.kind == :rise { cards.rank_above(position.flood) } else { position.flood },
+    ebb: if step.kind == :fall { cards.rank_below(position.ebb) } else { position.ebb },
+  }
+}
+
+inline fn bit(spot: Spot) -> u64 { u64(1) << spot }
+
+fn column_spot(index: rules.ColumnIndex, depth: Int) -> Spot { index * rules.column_height + depth }
+
+fn boat_spot(rank: Rank) -> Spot { first_boat_spot + rank - cards.ace }
+
+// The places that have numbers. The columns come first.
+const boat = rules.column_count
+const flood = boat + 1
+const ebb = boat + 2
+const place_count = ebb + 1
+
+// By place, by how many cards are under this one, and by its rank. The numbers choose the buckets,
+// so a change to them would change the counts of positions, and which shuffles are offered.
+type CardKeys = [[ByRank<u64>; rules.column_height]; place_count]
 
 const card_keys: CardKeys = random_card_keys()
 
 fn random_card_keys() -> CardKeys {
-  var keys: CardKeys = [[[0; 16]; 9]; lane_count], generator = random.new(0)
-  for lane in 0..lane_count {
-    for height in 1..=rules.column_height {
-      for rank in cards.ace..=cards.king { keys[lane][height][rank] = generator.next() }
+  var keys: CardKeys = [[[0; 14]; rules.column_height]; place_count], generator = random.new(0)
+  for place in 0..place_count {
+    for depth in 0..rules.column_height {
+      for rank in cards.ace..=cards.king { keys[place][depth][rank] = generator.next() }
     }
   }
 
   keys
 }
 
-// Returns the number for a lane's free card, or 0 if it has none.
-inline fn top_key(lane: Lane, stack: u32) -> u64 {
-  card_keys[lane][(stack.bit_width() + 3) >> 2][stack & 15]
+fn spot_key(spot: Spot, rank: Rank) -> u64 {
+  if spot >= first_boat_spot { return card_keys[boat][0][rank] }
+  card_keys[spot / rules.column_height][spot % rules.column_height][rank]
 }
 
-fn key_from_scratch(lanes: Lanes) -> u64 {
-  claim result == whole_key(lanes, lane_count)
-
-  var key: u64 = 0
-  for lane in 0..lane_count {
-    invariant key == whole_key(lanes, lane)
-
-    var stack = lanes[lane]
-    while stack != 0 {
-      invariant key ^ stack_key(lane, stack) == whole_key(lanes, lane + 1)
-
-      key ^= top_key(lane, stack)
-      stack >>= 4
-    }
-  }
-
-  key
-}
-
-// The xor of the numbers for all of the cards in the first `count` lanes.
-spec fn whole_key(lanes: Lanes, count: Int) -> u64 {
-  if not 0 < count <= lane_count { return 0 }
-  whole_key(lanes, count - 1) ^ stack_key(count - 1, lanes[count - 1])
-}
-
-spec fn stack_key(lane: Lane, stack: u32) -> u64 {
-  if stack == 0 { 0 } else { top_key(lane, stack) ^ stack_key(lane, stack >> 4) }
-}
-
-// When one lane changes, the whole key changes by just as much as that lane's does.
-proof fn one_lane_changes(earlier: Lanes, later: Lanes, lane: Lane, change: u64, count: Int) {
-  require 0 <= count <= lane_count
-  require every other in 0..lane_count { other == lane or later[other] == earlier[other] }
-  require stack_key(lane, later[lane]) == stack_key(lane, earlier[lane]) ^ change
-  claim if lane >= count { whole_key(later, count) == whole_key(earlier, count) }
-  claim if lane < count {
-    whole_key(later, count) == whole_key(earlier, count) ^ change
-  }
-
-  if count > 0 {
-    one_lane_changes(earlier, later, lane, change, count - 1)
-    xor_regroups(whole_key(earlier, count - 1), stack_key(count - 1, earlier[count - 1]), change)
-  }
-}
-
-proof fn xor_regroups(a: u64, b: u64, c: u64) {
-  claim a ^ (b ^ c) == (a ^ b) ^ c and (a ^ c) ^ b == (a ^ b) ^ c by bits
-}
-
-proof fn single_card(lane: Lane, stack: u32) {
-  require stack < 16
-  claim stack_key(lane, stack) == top_key(lane, stack)
-}
+fn pile_key(pile: Int, rank: Rank) -> u64 { card_keys[pile][0][rank] }

@@ -1,33 +1,38 @@
-import ./samples { from_column, game_of }
+import ./plain_search { moves_to_try, plain_key }
+import ./samples { from_column, game_of, small_game }
 
-fn moves_of(position: Position) -> List<Move> { position.steps().map(step => step.move()) }
-
-// The rules' own account of which moves the search should try.
-fn is_worth_trying(game: Game, move: Move) -> Bool {
-  if move.to != :boat { return true }
-  var later = game
-  later.play(move) catch _ { panic("the move is legal") }
-  later.legal_moves().any(next => next.from == move.from)
+fn steps_of(layout: Layout, position: Position) -> List<Step> {
+  Kind.all.flat_map(kind => layout.steps(position, kind).list())
 }
 
-test "a position follows the rules, and its running key is the one from scratch" (seed: u64) {
-  var game = Game.shuffled(seed), generator = random.new(seed)
-  var position = Position.of(game)
+fn moves_of(game: Game) -> List<Move> {
+  steps_of(Layout.of(game), Position.of(game)).map(step => step.move())
+}
+
+// A hint's search starts in the middle of a game, so each position also gets a layout of its own.
+fn expect_to_follow(start: Game, seed: u64) {
+  layout = Layout.of(start)
+  var game = start, position = Position.of(start), generator = random.new(seed)
   loop {
-    expected = game.legal_moves().filter(move => is_worth_trying(game, move))
-    expect moves_of(position).size == expected.size
-    expect Set.of(moves_of(position)) == Set.of(expected)
-    step = generator.choice(position.steps().list()) else break
-    key = position.key_after(step)
-    position = position.after(step)
+    steps = steps_of(layout, position)
+    expect steps.map(step => step.move()) == moves_to_try(game)
+    expect moves_of(game) == moves_to_try(game)
+    step = generator.choice(steps) else break
+    key = layout.key_after(position, step)
+    position = layout.after(position, step)
     game.play(step.move())
-    expect position == Position.of(game) and position.key == key
+    expect position == Position.of(game) and position.key == key and key == plain_key(game)
     expect position.is_won() == game.is_won()
   }
 }
 
+test "a position follows the rules, and its running key is the one from scratch" (seed: u64) {
+  expect_to_follow(Game.shuffled(seed), seed)
+  expect_to_follow(small_game(seed), seed)
+}
+
 test "moves that change a pile's rank come first, and the boat comes last" {
-  expect moves_of(Position.of(game_of(13, 1, ["KQ", "K", "A", "37"]))) == [
+  expect moves_of(game_of(13, 1, ["KQ", "K", "A", "37"])) == [
     from_column(3, :flood),
     from_column(2, :ebb),
     from_column(2, :flood),
@@ -47,11 +52,11 @@ test "a position is won only when the columns and the boat are empty" {
 
 test "each rank has a number of its own in each place" {
   var seen = Set<u64>()
-  for lane in 0..lane_count {
-    for height in 1..=5 {
-      for rank in 1..=13 { seen.add(card_keys[lane][height][rank]) }
+  for place in 0..place_count {
+    for depth in 0..5 {
+      for rank in 1..=13 { seen.add(card_keys[place][depth][rank]) }
     }
   }
 
-  expect seen.size == lane_count * 5 * 13 and not seen.has(0)
+  expect seen.size == place_count * 5 * 13 and not seen.has(0)
 }

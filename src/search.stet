@@ -3,7 +3,7 @@
 // A card moves only to the boat or to a pile, and never back, so no line of play repeats a
 // position. Whether a position is a dead end therefore doesn't depend on how it was reached.
 import ./dead_ends { DeadEnds }
-import ./position { Position, Step }
+import ./position { Kind, Layout, Position, Step }
 import ./rules { Game, Move }
 import ./win { Win }
 
@@ -19,6 +19,7 @@ type Outcome = won | dead_end | cut_short
 
 pub type Solver {
   dead_ends: DeadEnds,
+  layout: Layout = Layout.empty(),
   // How many positions the latest search examined. One that's found in the table isn't counted.
   pub readonly examined: Size = 0,
   // The steps that the latest search won by, with the last one first.
@@ -35,15 +36,16 @@ pub fn Solver.forget(edit self) { @dead_ends.clear() }
 // Examines at most `budget` positions. The dead ends that it finds are kept for later searches.
 pub fn Solver.solve(edit self, game: Game, budget: Int) -> Verdict {
   require budget >= 0
-  claim @examined <= budget
+  tested claim @examined <= budget
   claim if result is :won(win) { win.game == game }
 
   // Once any part of the search has been cut short, nothing more is recorded, and it says so.
-  claim before DeadEnds.record(_, _, _) { Solver.explore never returned :cut_short }
-  claim if Solver.explore returned :cut_short { result is :cut_short }
-  claim if result is :cut_short { @examined == budget }
+  tested claim before DeadEnds.record(_, _, _) { Solver.explore never returned :cut_short }
+  tested claim if Solver.explore returned :cut_short { result is :cut_short }
+  tested claim if result is :cut_short { @examined == budget }
 
   start = Position.of(game)
+  @layout = Layout.of(game)
   @examined = 0
   @line_size = 0
   if @dead_ends.has(start.key) { return :dead_end }
@@ -60,39 +62,48 @@ fn Solver.winning_moves(self) -> List<Move> {
 
 fn Solver.explore(edit self, position: Position, budget: Int) -> Outcome {
   claim never allocates
-  claim if old @examined <= budget { @examined <= budget }
+  tested claim if old @examined <= budget { @examined <= budget }
 
   // A position that there's no budget for is cut short, and so is each one that led to it.
-  claim if old @examined >= budget and not position.is_won() {
+  tested claim if old @examined >= budget and not position.is_won() {
     result == :cut_short and DeadEnds.record never called
   }
 
-  claim result == :cut_short or Solver.explore never returned :cut_short
-  claim if result == :cut_short { @examined >= budget }
-  claim before DeadEnds.record(_, _, _) { Solver.explore never returned :cut_short }
+  tested claim result == :cut_short or Solver.explore never returned :cut_short
+  tested claim if result == :cut_short { @examined >= budget }
+  tested claim before DeadEnds.record(_, _, _) { Solver.explore never returned :cut_short }
 
   if position.is_won() { return :won }
   if @examined >= budget { return :cut_short }
   examined_earlier = @examined
   @examined += 1
 
-  // The table is larger than the fast caches, so ask for all of the buckets before reading any.
-  steps = position.steps()
-  for step in steps { @dead_ends.prefetch(position.key_after(step)) }
-
-  for step in steps {
-    if @dead_ends.has(position.key_after(step)) { continue }
-    match @explore(position.after(step), budget) {
-      :dead_end => {}
-      :cut_short => return :cut_short
-      :won => {
-        @line[@line_size] = step
-        @line_size += 1
-        return :won
-      }
-    }
-  }
+  // Each kind has its own copy of the loop, with its own tables, and branches that the processor
+  // can learn apart from the others.
+  var outcome = @try_steps(position, :rise, budget)
+  if outcome == :dead_end { outcome = @try_steps(position, :fall, budget) }
+  if outcome == :dead_end { outcome = @try_steps(position, :level_flood, budget) }
+  if outcome == :dead_end { outcome = @try_steps(position, :level_ebb, budget) }
+  if outcome == :dead_end { outcome = @try_steps(position, :stow, budget) }
+  if outcome != :dead_end { return outcome }
 
   @dead_ends.record(position.key, min(@examined - examined_earlier, dead_ends.max_work))
+  :dead_end
+}
+
+// Returns :dead_end if every step of that kind leads to one.
+inline fn Solver.try_steps(edit self, position: Position, kind: Kind, budget: Int) -> Outcome {
+  for step in @layout.steps(position, kind) {
+    if @dead_ends.has(@layout.key_after(position, step)) { continue }
+    outcome = @explore(@layout.after(position, step), budget)
+    if outcome == :dead_end { continue }
+    if outcome == :won {
+      @line[@line_size] = step
+      @line_size += 1
+    }
+
+    return outcome
+  }
+
   :dead_end
 }
