@@ -7,7 +7,7 @@
 
 const bucket_entries = 8
 const work_bits = 24
-const work_mask: u64 = (1 << work_bits) - 1
+const work_mask: u32 = (1 << work_bits) - 1
 
 pub const max_work = (1 << work_bits) - 1
 
@@ -17,45 +17,72 @@ pub type Work = Int where 1 <= it <= max_work
 // There can't be more, or the bits that choose a bucket would be among those in an entry.
 pub type IndexBits = Int where 0 <= it <= work_bits
 
-type Bucket = [u64; bucket_entries]
+// Each entry is split in two, so that one vector holds the same half of all eight. A lookup then
+// compares the high halves at once, and the works are all in the low ones.
+type Bucket { highs: Halves, lows: Halves }
+type Halves = [u32; bucket_entries]
+
+const empty_bucket = Bucket { highs: [0; bucket_entries], lows: [0; bucket_entries] }
 
 // Stet has no way to ask for an alignment, but it starts a large list on a cache line.
 pub type DeadEnds { buckets: List<Bucket> } where buckets.size > 0
 
 pub fn DeadEnds.new(index_bits: IndexBits) -> DeadEnds {
-  DeadEnds { buckets: List.filled(1 << index_bits, [u64(0); bucket_entries]) }
+  DeadEnds { buckets: List.filled(1 << index_bits, empty_bucket) }
 }
 
-pub fn DeadEnds.clear(edit self) { @buckets.fill([0; bucket_entries]) }
-
-pub inline fn DeadEnds.prefetch(self, key: u64) { @buckets.prefetch(@home(key)) }
+pub fn DeadEnds.clear(edit self) { @buckets.fill(empty_bucket) }
 
 pub inline fn DeadEnds.has(self, key: u64) -> Bool {
-  claim result == @buckets[@home(key)].any(entry => is_entry_for(entry, key))
+  tested claim result
+    == any slot in 0..bucket_entries { is_entry_for(entry_at(@buckets[@home(key)], slot), key) }
 
-  // The xor leaves only the work if the tops match. Less one, an empty entry's work wraps around.
-  var found = false
-  for entry in @buckets[@home(key)] { found |= (entry ^ (key & ~work_mask)) -% 1 < work_mask }
-  found
+  bucket = @buckets[@home(key)]
+  var matches: u32 = 0
+  for slot in 0..bucket_entries {
+    matches |= if bucket.highs[slot] == high_half(key) { u32(1) << slot } else { 0 }
+  }
+
+  // The xor leaves only the work if the rest of the key matches too. Less one, an empty entry's
+  // work wraps around.
+  while matches != 0 {
+    if (bucket.lows[matches.trailing_zeros()] ^ low_half(key)) -% 1 < work_mask { return true }
+    matches &= matches - 1
+  }
+
+  false
 }
 
 // Stores a key that `has` didn't find, in place of its bucket's cheapest entry.
 pub inline fn DeadEnds.record(edit self, key: u64, work: Work) {
-  claim @has(key)
-  claim @buckets.size == old @buckets.size
+  tested claim @has(key)
+  tested claim @buckets.size == old @buckets.size
 
   // Only one entry is given up, and none in its bucket took less work.
-  claim every index, bucket in old @buckets {
-    every slot, entry in bucket {
-      @buckets[index][slot] == entry or (index == @home(key) and slot == cheapest_slot(bucket))
+  tested claim every index, bucket in old @buckets {
+    every slot in 0..bucket_entries {
+      entry_at(@buckets[index], slot) == entry_at(bucket, slot)
+        or (index == @home(key) and slot == cheapest_slot(bucket))
     }
   }
 
-  claim any entry in @buckets[@home(key)] { is_entry_for(entry, key) and work_of(entry) == work }
+  tested claim any slot in 0..bucket_entries {
+    entry = entry_at(@buckets[@home(key)], slot)
+    is_entry_for(entry, key) and work_of(entry) == work
+  }
 
+  // The whole bucket is written back. A store to just one slot would have no address until the
+  // bucket had been read, and the lookups after it could be held up.
   home = @home(key)
-  slot = cheapest_slot(@buckets[home])
-  @buckets[home][slot] = (key & ~work_mask) | u64(work)
+  cheapest = u32(cheapest_slot(@buckets[home]))
+  (high, low) = (high_half(key), low_half(key) | u32(work))
+  var highs = @buckets[home].highs, lows = @buckets[home].lows
+  for slot in 0..bucket_entries {
+    highs[slot] = if u32(slot) == cheapest { high } else { highs[slot] }
+    lows[slot] = if u32(slot) == cheapest { low } else { lows[slot] }
+  }
+
+  @buckets[home] = Bucket { highs, lows }
 }
 
 inline fn DeadEnds.home(self, key: u64) -> Int {
@@ -64,17 +91,28 @@ inline fn DeadEnds.home(self, key: u64) -> Int {
   Int(key & u64(@buckets.size - 1))
 }
 
+inline fn high_half(key: u64) -> u32 { u32(key >> 32) }
+
+// Leaves room for the work.
+inline fn low_half(key: u64) -> u32 { u32.wrap(key) & ~work_mask }
+
 inline fn cheapest_slot(bucket: Bucket) -> Int {
-  claim 0 <= result < bucket_entries
-  claim every entry in bucket { work_of(bucket[result]) <= work_of(entry) }
+  tested claim 0 <= result < bucket_entries
+  tested claim every slot in 0..bucket_entries {
+    work_of(entry_at(bucket, result)) <= work_of(entry_at(bucket, slot))
+  }
 
   // Each slot's number rides below its work, so one minimum finds it without a branch.
-  var least = u64.max_value()
+  var least = u32.max_value()
   for slot in 0..bucket_entries {
-    least = min(least, ((bucket[slot] & work_mask) << 3) | u64(slot))
+    least = min(least, ((bucket.lows[slot] & work_mask) << 3) | u32(slot))
   }
 
   Int(least & 7)
+}
+
+spec fn entry_at(bucket: Bucket, slot: Int) -> u64 {
+  u64(bucket.highs[slot]) * (1 << 32) + bucket.lows[slot]
 }
 
 spec fn work_of(entry: u64) -> u64 { entry % (1 << work_bits) }

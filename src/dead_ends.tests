@@ -47,3 +47,12 @@ test "it agrees with a plain list for each bucket" (seed: u64) {
     }
   }
 }
+
+test "keys that differ only in their entries' low halves are told apart" {
+  var dead_ends = DeadEnds.new(0)
+  high = each(0, 1 << 8)
+  for top in 1..=6 { dead_ends.record(key_of(high + top, 0), top) }
+  for top in 0..=8 {
+    expect dead_ends.has(key_of(high + top, 0)) == (1 <= top <= 6)
+  }
+}

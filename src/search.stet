@@ -60,7 +60,7 @@ fn Solver.winning_moves(self) -> List<Move> {
   @line[..@line_size].reversed().map(step => (step else panic("the line has no gaps")).move())
 }
 
-fn Solver.explore(edit self, position: Position, budget: Int) -> Outcome {
+simd fn Solver.explore(edit self, position: Position, budget: Int) -> Outcome {
   claim never allocates
   tested claim if old @examined <= budget { @examined <= budget }
 
