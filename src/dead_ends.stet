@@ -4,6 +4,7 @@
 // top 40 bits, and under them the work that it took to establish, which is never 0. So an empty
 // entry is 0, and is cheaper than any other. Two keys that share a bucket and their top 40 bits are
 // taken for each other.
+import hint
 
 const bucket_entries = 8
 const work_bits = 24
@@ -43,14 +44,17 @@ pub inline fn DeadEnds.has(self, key: u64) -> Bool {
     matches |= if bucket.highs[slot] == high_half(key) { u32(1) << slot } else { 0 }
   }
 
-  // The xor leaves only the work if the rest of the key matches too. Less one, an empty entry's
-  // work wraps around.
-  while matches != 0 {
-    if (bucket.lows[matches.trailing_zeros()] ^ low_half(key)) -% 1 < work_mask { return true }
-    matches &= matches - 1
+  if matches == 0 { return false }
+  if is_low_half_for(bucket.lows[matches.trailing_zeros()], key) { return true }
+
+  // Another entry has the same high half. That's so rare that the usual path has no loop.
+  hint.cold_path()
+  var found = false
+  for slot in 0..bucket_entries {
+    found |= (bucket.highs[slot] == high_half(key)) & is_low_half_for(bucket.lows[slot], key)
   }
 
-  false
+  found
 }
 
 // Stores a key that `has` didn't find, in place of its bucket's cheapest entry.
@@ -95,6 +99,9 @@ inline fn high_half(key: u64) -> u32 { u32(key >> 32) }
 
 // Leaves room for the work.
 inline fn low_half(key: u64) -> u32 { u32.wrap(key) & ~work_mask }
+
+// The xor leaves only the work if the rest matches. Less one, an empty entry's work wraps around.
+inline fn is_low_half_for(low: u32, key: u64) -> Bool { (low ^ low_half(key)) -% 1 < work_mask }
 
 inline fn cheapest_slot(bucket: Bucket) -> Int {
   tested claim 0 <= result < bucket_entries

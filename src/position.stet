@@ -55,18 +55,20 @@ pub fn Step.move(self) -> Move {
   }
 }
 
-type ByRank<T> = [T; cards.king + 1]
+const rank_slots = cards.king + 1
+
+type ByRank<T> = [T; rank_slots]
 type BySpot = [u64; 64]
 
 // What the search needs to know about the cards of one game, and of those that it leads to.
 pub type Layout {
   // By a pile's rank, the spots of the cards that it takes.
-  level: ByRank<u64> = [0; 14],
-  above: ByRank<u64> = [0; 14],
-  below: ByRank<u64> = [0; 14],
+  level: ByRank<u64> = [0; rank_slots],
+  above: ByRank<u64> = [0; rank_slots],
+  below: ByRank<u64> = [0; rank_slots],
   // By a pile's rank, the spots of the cards that lie on one that it takes.
-  blocks_flood: ByRank<u64> = [0; 14],
-  blocks_ebb: ByRank<u64> = [0; 14],
+  blocks_flood: ByRank<u64> = [0; rank_slots],
+  blocks_ebb: ByRank<u64> = [0; rank_slots],
   // By spot, what moving its card does to the key.
   rise_key: BySpot = [0; 64],
   fall_key: BySpot = [0; 64],
@@ -161,9 +163,19 @@ pub inline fn Layout.after(self, position: Position, step: Step) -> Position {
   Position {
     key: @key_after(position, step),
     free: position.free ^ freed,
-    flood: if step.kind == :rise { cards.rank_above(position.flood) } else { position.flood },
-    ebb: if step.kind == :fall { cards.rank_below(position.ebb) } else { position.ebb },
+    flood: if step.kind == :rise { ranks_above[position.flood] } else { position.flood },
+    ebb: if step.kind == :fall { ranks_below[position.ebb] } else { position.ebb },
   }
+}
+
+// The search is a little faster for looking these up than for testing for the king and the ace.
+const ranks_above: ByRank<Rank> = next_ranks(cards.rank_above)
+const ranks_below: ByRank<Rank> = next_ranks(cards.rank_below)
+
+fn next_ranks(next: fn(Rank) -> Rank) -> ByRank<Rank> {
+  var ranks: ByRank<Rank> = [cards.ace; rank_slots]
+  for rank in cards.ace..=cards.king { ranks[rank] = next(rank) }
+  ranks
 }
 
 inline fn bit(spot: Spot) -> u64 { u64(1) << spot }
@@ -185,7 +197,8 @@ type CardKeys = [[ByRank<u64>; rules.column_height]; place_count]
 const card_keys: CardKeys = random_card_keys()
 
 fn random_card_keys() -> CardKeys {
-  var keys: CardKeys = [[[0; 14]; rules.column_height]; place_count], generator = random.new(0)
+  var keys: CardKeys = [[[0; rank_slots]; rules.column_height]; place_count]
+  var generator = random.new(0)
   for place in 0..place_count {
     for depth in 0..rules.column_height {
       for rank in cards.ace..=cards.king { keys[place][depth][rank] = generator.next() }

@@ -20,6 +20,8 @@ type Outcome = won | dead_end | cut_short
 pub type Solver {
   dead_ends: DeadEnds,
   layout: Layout = Layout.empty(),
+  // The latest search's budget. As a parameter, it would take a register from the inner loops.
+  budget: Int = 0,
   // How many positions the latest search examined. One that's found in the table isn't counted.
   pub readonly examined: Size = 0,
   // The steps that the latest search won by, with the last one first.
@@ -46,10 +48,11 @@ pub fn Solver.solve(edit self, game: Game, budget: Int) -> Verdict {
 
   start = Position.of(game)
   @layout = Layout.of(game)
+  @budget = budget
   @examined = 0
   @line_size = 0
   if @dead_ends.has(start.key) { return :dead_end }
-  match @explore(start, budget) {
+  match @explore(start) {
     :won => :won(Win.of(game, @winning_moves()) else panic("the search broke the rules"))
     :dead_end => :dead_end
     :cut_short => :cut_short
@@ -60,31 +63,32 @@ fn Solver.winning_moves(self) -> List<Move> {
   @line[..@line_size].reversed().map(step => (step else panic("the line has no gaps")).move())
 }
 
-simd fn Solver.explore(edit self, position: Position, budget: Int) -> Outcome {
+simd fn Solver.explore(edit self, position: Position) -> Outcome {
   claim never allocates
-  tested claim if old @examined <= budget { @examined <= budget }
+  tested claim @budget == old @budget
+  tested claim if old @examined <= @budget { @examined <= @budget }
 
   // A position that there's no budget for is cut short, and so is each one that led to it.
-  tested claim if old @examined >= budget and not position.is_won() {
+  tested claim if old @examined >= @budget and not position.is_won() {
     result == :cut_short and DeadEnds.record never called
   }
 
   tested claim result == :cut_short or Solver.explore never returned :cut_short
-  tested claim if result == :cut_short { @examined >= budget }
+  tested claim if result == :cut_short { @examined >= @budget }
   tested claim before DeadEnds.record(_, _, _) { Solver.explore never returned :cut_short }
 
   if position.is_won() { return :won }
-  if @examined >= budget { return :cut_short }
+  if @examined >= @budget { return :cut_short }
   examined_earlier = @examined
   @examined += 1
 
   // Each kind has its own copy of the loop, with its own tables, and branches that the processor
   // can learn apart from the others.
-  var outcome = @try_steps(position, :rise, budget)
-  if outcome == :dead_end { outcome = @try_steps(position, :fall, budget) }
-  if outcome == :dead_end { outcome = @try_steps(position, :level_flood, budget) }
-  if outcome == :dead_end { outcome = @try_steps(position, :level_ebb, budget) }
-  if outcome == :dead_end { outcome = @try_steps(position, :stow, budget) }
+  var outcome = @try_steps(position, :rise)
+  if outcome == :dead_end { outcome = @try_steps(position, :fall) }
+  if outcome == :dead_end { outcome = @try_steps(position, :level_flood) }
+  if outcome == :dead_end { outcome = @try_steps(position, :level_ebb) }
+  if outcome == :dead_end { outcome = @try_steps(position, :stow) }
   if outcome != :dead_end { return outcome }
 
   @dead_ends.record(position.key, min(@examined - examined_earlier, dead_ends.max_work))
@@ -92,10 +96,10 @@ simd fn Solver.explore(edit self, position: Position, budget: Int) -> Outcome {
 }
 
 // Returns :dead_end if every step of that kind leads to one.
-inline fn Solver.try_steps(edit self, position: Position, kind: Kind, budget: Int) -> Outcome {
+inline fn Solver.try_steps(edit self, position: Position, kind: Kind) -> Outcome {
   for step in @layout.steps(position, kind) {
     if @dead_ends.has(@layout.key_after(position, step)) { continue }
-    outcome = @explore(@layout.after(position, step), budget)
+    outcome = @explore(@layout.after(position, step))
     if outcome == :dead_end { continue }
     if outcome == :won {
       @line[@line_size] = step
