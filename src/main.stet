@@ -1,5 +1,6 @@
 // patience [SEED] [--solution] [--budget POSITIONS]
 import cli
+import cores
 import io
 import ./dealer { Budget, PassedOver }
 import ./notation
@@ -22,6 +23,10 @@ const random_seeds = 1_000_000
 fn main() -> u8 {
   options = cli.read<Options>("patience") catch e { return cli.report(e) }
   seed = options.seed else u64(Random.below(random_seeds))
+
+  // Without this, a quarter of the table is often in small pages, which take longer to fault in
+  // than a short search takes.
+  cores.use_huge_pages()
   var solver = Solver.new()
   deal = dealer.deal(edit solver, seed, options.budget, passed => Console.print(excuse(passed)))
   Console.print("Deal {deal.seed} can be won ({positions(deal.examined)} examined).\n")

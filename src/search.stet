@@ -19,6 +19,8 @@ type Outcome = won | dead_end | cut_short
 
 pub type Solver {
   dead_ends: DeadEnds,
+  // Whether the table is as good as new, so that there's no need to clear it.
+  is_fresh: Bool = true,
   layout: Layout = Layout.empty(),
   // The latest search's budget. As a parameter, it would take a register from the inner loops.
   budget: Int = 0,
@@ -33,7 +35,10 @@ pub fn Solver.new(index_bits: dead_ends.IndexBits = table_index_bits) -> Solver 
   Solver { dead_ends: DeadEnds.new(index_bits) }
 }
 
-pub fn Solver.forget(edit self) { @dead_ends.clear() }
+pub fn Solver.forget(edit self) {
+  if not @is_fresh { @dead_ends.clear() }
+  @is_fresh = true
+}
 
 // Examines at most `budget` positions. The dead ends that it finds are kept for later searches.
 pub fn Solver.solve(edit self, game: Game, budget: Int) -> Verdict {
@@ -47,6 +52,7 @@ pub fn Solver.solve(edit self, game: Game, budget: Int) -> Verdict {
   tested claim if result is :cut_short { @examined == budget }
 
   start = Position.of(game)
+  @is_fresh = false
   @layout = Layout.of(game)
   @budget = budget
   @examined = 0
