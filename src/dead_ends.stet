@@ -1,129 +1,43 @@
-// A transposition table of fixed size, for positions that can't be won.
+// The search's way into the table of dead ends. It gives just the answers that the buckets would,
+// but waits less for memory, since the buckets are too large for the processor's nearer caches.
 //
-// A key's low bits choose a bucket of eight entries, which is 64 bytes. An entry holds the key's
-// top 40 bits, and under them the work that it took to establish, which is never 0. So an empty
-// entry is 0, and is cheaper than any other. Two keys that share a bucket and their top 40 bits are
-// taken for each other.
-import hint
+// Each entry has a tag, which is its key's top byte. The tags take an eighth of the buckets' space,
+// and they alone show that nearly every new position isn't in the table.
+import ./buckets { Buckets, IndexBits, Work }
 
-const bucket_entries = 8
-const work_bits = 24
-const work_mask: u32 = (1 << work_bits) - 1
-
-pub const max_work = (1 << work_bits) - 1
-
-// The number of positions that a search examined.
-pub type Work = Int where 1 <= it <= max_work
-
-// There can't be more, or the bits that choose a bucket would be among those in an entry.
-pub type IndexBits = Int where 0 <= it <= work_bits
-
-// Each entry is split in two, so that one vector holds the same half of all eight. A lookup then
-// compares the high halves at once, and the works are all in the low ones.
-type Bucket { highs: Halves, lows: Halves }
-type Halves = [u32; bucket_entries]
-
-const empty_bucket = Bucket { highs: [0; bucket_entries], lows: [0; bucket_entries] }
-
-// Stet has no way to ask for an alignment, but it starts a large list on a cache line.
-pub type DeadEnds { buckets: List<Bucket> } where buckets.size > 0
+pub type DeadEnds {
+  buckets: Buckets,
+  // By bucket, a byte for each of its slots.
+  tags: List<u64>,
+}
 
 pub fn DeadEnds.new(index_bits: IndexBits) -> DeadEnds {
-  DeadEnds { buckets: List.filled(1 << index_bits, empty_bucket) }
+  DeadEnds { buckets: Buckets.new(index_bits), tags: List.filled(1 << index_bits, 0) }
 }
 
-pub fn DeadEnds.clear(edit self) { @buckets.fill(empty_bucket) }
+pub fn DeadEnds.clear(edit self) {
+  @buckets.clear()
+  @tags.fill(0)
+}
 
 pub inline fn DeadEnds.has(self, key: u64) -> Bool {
-  tested claim result
-    == any slot in 0..bucket_entries { is_entry_for(entry_at(@buckets[@home(key)], slot), key) }
-
-  bucket = @buckets[@home(key)]
-  var matches: u32 = 0
-  for slot in 0..bucket_entries {
-    matches |= if bucket.highs[slot] == high_half(key) { u32(1) << slot } else { 0 }
-  }
-
-  if matches == 0 { return false }
-  if is_low_half_for(bucket.lows[matches.trailing_zeros()], key) { return true }
-
-  // Another entry has the same high half. That's so rare that the usual path has no loop.
-  hint.cold_path()
-  var found = false
-  for slot in 0..bucket_entries {
-    found |= (bucket.highs[slot] == high_half(key)) & is_low_half_for(bucket.lows[slot], key)
-  }
-
-  found
+  // A key that isn't there will soon be recorded.
+  @buckets.prefetch(key)
+  has_byte(@tags[@buckets.home(key)], tag_of(key)) and @buckets.has(key)
 }
 
-// Stores a key that `has` didn't find, in place of its bucket's cheapest entry.
+// Stores a key that `has` didn't find.
 pub inline fn DeadEnds.record(edit self, key: u64, work: Work) {
-  tested claim @has(key)
-  tested claim @buckets.size == old @buckets.size
-
-  // Only one entry is given up, and none in its bucket took less work.
-  tested claim every index, bucket in old @buckets {
-    every slot in 0..bucket_entries {
-      entry_at(@buckets[index], slot) == entry_at(bucket, slot)
-        or (index == @home(key) and slot == cheapest_slot(bucket))
-    }
-  }
-
-  tested claim any slot in 0..bucket_entries {
-    entry = entry_at(@buckets[@home(key)], slot)
-    is_entry_for(entry, key) and work_of(entry) == work
-  }
-
-  // The whole bucket is written back. A store to just one slot would have no address until the
-  // bucket had been read, and the lookups after it could be held up.
-  home = @home(key)
-  cheapest = u32(cheapest_slot(@buckets[home]))
-  (high, low) = (high_half(key), low_half(key) | u32(work))
-  var highs = @buckets[home].highs, lows = @buckets[home].lows
-  for slot in 0..bucket_entries {
-    highs[slot] = if u32(slot) == cheapest { high } else { highs[slot] }
-    lows[slot] = if u32(slot) == cheapest { low } else { lows[slot] }
-  }
-
-  @buckets[home] = Bucket { highs, lows }
+  shift = 8 * @buckets.record(key, work)
+  edit tags = @tags[@buckets.home(key)]
+  tags = (tags & ~(u64(0xff) << shift)) | (u64(tag_of(key)) << shift)
 }
 
-inline fn DeadEnds.home(self, key: u64) -> Int {
-  claim 0 <= result < @buckets.size
+inline fn tag_of(key: u64) -> u8 { u8(key >> 56) }
 
-  Int(key & u64(@buckets.size - 1))
-}
-
-inline fn high_half(key: u64) -> u32 { u32(key >> 32) }
-
-// Leaves room for the work.
-inline fn low_half(key: u64) -> u32 { u32.wrap(key) & ~work_mask }
-
-// The xor leaves only the work if the rest matches. Less one, an empty entry's work wraps around.
-inline fn is_low_half_for(low: u32, key: u64) -> Bool { (low ^ low_half(key)) -% 1 < work_mask }
-
-inline fn cheapest_slot(bucket: Bucket) -> Int {
-  tested claim 0 <= result < bucket_entries
-  tested claim every slot in 0..bucket_entries {
-    work_of(entry_at(bucket, result)) <= work_of(entry_at(bucket, slot))
-  }
-
-  // Each slot's number rides below its work, so one minimum finds it without a branch.
-  var least = u32.max_value()
-  for slot in 0..bucket_entries {
-    least = min(least, ((bucket.lows[slot] & work_mask) << 3) | u32(slot))
-  }
-
-  Int(least & 7)
-}
-
-spec fn entry_at(bucket: Bucket, slot: Int) -> u64 {
-  u64(bucket.highs[slot]) * (1 << 32) + bucket.lows[slot]
-}
-
-spec fn work_of(entry: u64) -> u64 { entry % (1 << work_bits) }
-
-spec fn is_entry_for(entry: u64, key: u64) -> Bool {
-  work_of(entry) != 0 and entry >> work_bits == key >> work_bits
+// The xor makes a matching byte 0, and only a 0 can start a borrow.
+inline fn has_byte(bytes: u64, byte: u8) -> Bool {
+  ones: u64 = 0x0101_0101_0101_0101
+  differences = bytes ^ (u64(byte) * ones)
+  (differences -% ones) & ~differences & (ones << 7) != 0
 }

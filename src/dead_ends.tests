@@ -1,58 +1,34 @@
 import random
 
-fn key_of(top: Int, bucket: Int) -> u64 { (u64(top) << 24) | u64(bucket) }
-
-test "an empty table has nothing, not even a key whose top is 0" {
-  expect not DeadEnds.new(each(0, 4)).has(each(u64(0), 1, 1 << 24, u64.max_value()))
+// There are few enough keys that they often share a bucket, a tag or both, and come up again.
+fn any_key(edit generator: random.Rng) -> u64 {
+  tag = [0, 1, 0x7f, 0x80, 0x81, 0xff][generator.below(6)]
+  (u64(tag) << 56) | (u64(generator.below(3)) << 24) | u64(generator.below(16))
 }
 
-test "the extreme keys and works are kept, until the table is cleared" {
-  var dead_ends = DeadEnds.new(4)
-  key = each(u64(0), u64.max_value())
-  dead_ends.record(key, each(1, max_work))
-  expect dead_ends.has(key) and not dead_ends.has(key ^ (1 << 24)) and not dead_ends.has(key ^ 1)
-  dead_ends.clear()
-  expect not dead_ends.has(key)
-}
+test "it answers just as the buckets alone do" (seed: u64) {
+  index_bits = Int(seed % 5)
+  var dead_ends = DeadEnds.new(index_bits), plain = Buckets.new(index_bits)
+  var generator = random.new(seed)
+  for _ in 0..400 {
+    key = any_key(edit generator)
+    expect dead_ends.has(key) == plain.has(key)
+    if not plain.has(key) {
+      work = 1 + generator.below(4)
+      dead_ends.record(key, work)
+      _ = plain.record(key, work)
+    }
 
-test "a full bucket gives up its cheapest entry, even for a cheaper one" {
-  var dead_ends = DeadEnds.new(0)
-  cheapest = each(0..8)
-  for top in 0..8 {
-    dead_ends.record(key_of(top, 0), if top == cheapest { 7 } else { 100 - top })
-  }
-
-  dead_ends.record(key_of(8, 0), 1)
-  for top in 0..=8 { expect dead_ends.has(key_of(top, 0)) == (top != cheapest) }
-}
-
-test "it agrees with a plain list for each bucket" (seed: u64) {
-  var dead_ends = DeadEnds.new(1), generator = random.new(seed)
-  var model = List.filled(2, List<(Int, u64)>())
-
-  // No two works are the same, so there's one right entry to give up.
-  var works = List.filled_by(60, at => max_work - at * 99_991)
-  generator.shuffle(edit works)
-  for top, work in works {
-    bucket = generator.below(2)
-    dead_ends.record(key_of(top, bucket), work)
-    model[bucket].sort()
-    if model[bucket].size == 8 { model[bucket].remove(0) }
-    model[bucket].push((work, key_of(top, bucket)))
-    for earlier in 0..=top {
-      for index, kept in model {
-        key = key_of(earlier, index)
-        expect dead_ends.has(key) == kept.any(entry => entry.1 == key)
-      }
+    if generator.below(200) == 0 {
+      dead_ends.clear()
+      plain.clear()
     }
   }
 }
 
-test "keys that differ only in their entries' low halves are told apart" {
-  var dead_ends = DeadEnds.new(0)
-  high = each(0, 1 << 8)
-  for top in 1..=6 { dead_ends.record(key_of(high + top, 0), top) }
-  for top in 0..=8 {
-    expect dead_ends.has(key_of(high + top, 0)) == (1 <= top <= 6)
+test "a tag is found in any slot, and its neighbors aren't taken for it" {
+  (slot, tag) = (each(0..8), each(u8(1), 0x7f, 0x80, 0xff))
+  for byte in 0..=255 {
+    expect has_byte(u64(tag) << (8 * slot), u8(byte)) == (byte == tag or byte == 0)
   }
 }

@@ -2,6 +2,7 @@
 //
 // A card moves only to the boat or to a pile, and never back, so no line of play repeats a
 // position. Whether a position is a dead end therefore doesn't depend on how it was reached.
+import ./buckets
 import ./dead_ends { DeadEnds }
 import ./position { Kind, Layout, Position, Step }
 import ./rules { Game, Move }
@@ -31,7 +32,7 @@ pub type Solver {
   line_size: Size = 0,
 }
 
-pub fn Solver.new(index_bits: dead_ends.IndexBits = table_index_bits) -> Solver {
+pub fn Solver.new(index_bits: buckets.IndexBits = table_index_bits) -> Solver {
   Solver { dead_ends: DeadEnds.new(index_bits) }
 }
 
@@ -97,7 +98,7 @@ simd fn Solver.explore(edit self, position: Position) -> Outcome {
   if outcome == :dead_end { outcome = @try_steps(position, :stow) }
   if outcome != :dead_end { return outcome }
 
-  @dead_ends.record(position.key, min(@examined - examined_earlier, dead_ends.max_work))
+  @dead_ends.record(position.key, min(@examined - examined_earlier, buckets.max_work))
   :dead_end
 }
 

@@ -33,7 +33,7 @@ test "it's still right with a single bucket" (seed: u64) {
 }
 
 // Plays at random and searches at each point, keeping the dead ends as hints do.
-fn expect_plain_answers(start: Game, index_bits: dead_ends.IndexBits, budget: Int, seed: u64) {
+fn expect_plain_answers(start: Game, index_bits: buckets.IndexBits, budget: Int, seed: u64) {
   var solver = Solver.new(index_bits), plain = PlainSolver.new(index_bits)
   var game = start, generator = random.new(seed)
   for _ in 0..4 {
