@@ -28,7 +28,7 @@ type Halves = [u32; bucket_entries]
 const empty_bucket = Bucket { highs: [0; bucket_entries], lows: [0; bucket_entries] }
 
 // Stet has no way to ask for an alignment, but it starts a large list on a cache line.
-pub type Buckets { buckets: List<Bucket> } where buckets.size > 0
+pub type Buckets { buckets: List<Bucket> } where 0 < buckets.size <= 1 << work_bits
 
 pub fn Buckets.new(index_bits: IndexBits) -> Buckets {
   Buckets { buckets: List.filled(1 << index_bits, empty_bucket) }
@@ -78,19 +78,11 @@ pub inline fn Buckets.record(edit self, key: u64, work: Work) -> Slot {
     is_entry_for(entry, key) and work_of(entry) == work
   }
 
-  // The whole bucket is written back. A store to just one slot would have no address until the
-  // bucket had been read, and the lookups after it could be held up.
-  home = @home(key)
-  cheapest = u32(cheapest_slot(@buckets[home]))
-  (high, low) = (high_half(key), low_half(key) | u32(work))
-  var highs = @buckets[home].highs, lows = @buckets[home].lows
-  for slot in 0..bucket_entries {
-    highs[slot] = if u32(slot) == cheapest { high } else { highs[slot] }
-    lows[slot] = if u32(slot) == cheapest { low } else { lows[slot] }
-  }
-
-  @buckets[home] = Bucket { highs, lows }
-  Int(cheapest)
+  edit bucket = @buckets[@home(key)]
+  cheapest = cheapest_slot(bucket)
+  bucket.highs[cheapest] = high_half(key)
+  bucket.lows[cheapest] = low_half(key) | u32(work)
+  cheapest
 }
 
 pub inline fn Buckets.prefetch(self, key: u64) { @buckets[@home(key)].highs.prefetch(0) }

@@ -3,12 +3,28 @@
 //
 // Each entry has a tag, which is its key's top byte. The tags take an eighth of the buckets' space,
 // and they alone show that nearly every new position isn't in the table.
+//
+// A new dead end waits in a short queue, while its bucket is fetched. The queue is emptied before
+// any lookup whose answer it could change.
+import hint
 import ./buckets { Buckets, IndexBits, Work }
+
+const queue_size = 8
+
+// The home of a place in the queue that holds nothing.
+const nowhere = u32.max_value()
+
+type Place = Int where 0 <= it < queue_size
 
 pub type DeadEnds {
   buckets: Buckets,
   // By bucket, a byte for each of its slots.
   tags: List<u64>,
+  // The queue is a ring. Its dead ends' buckets have an array of their own, which is one vector.
+  homes: [u32; queue_size] = [nowhere; queue_size],
+  keys: [u64; queue_size] = [0; queue_size],
+  works: [Work; queue_size] = [1; queue_size],
+  oldest: Place = 0,
 }
 
 pub fn DeadEnds.new(index_bits: IndexBits) -> DeadEnds {
@@ -18,17 +34,62 @@ pub fn DeadEnds.new(index_bits: IndexBits) -> DeadEnds {
 pub fn DeadEnds.clear(edit self) {
   @buckets.clear()
   @tags.fill(0)
+  @homes.fill(nowhere)
 }
 
-pub inline fn DeadEnds.has(self, key: u64) -> Bool {
-  // A key that isn't there will soon be recorded.
+// Starts to fetch what it would take to look this key up, or to record it.
+pub inline fn DeadEnds.prefetch(self, key: u64) {
+  @tags.prefetch(@buckets.home(key))
   @buckets.prefetch(key)
-  has_byte(@tags[@buckets.home(key)], tag_of(key)) and @buckets.has(key)
+}
+
+pub inline fn DeadEnds.has(edit self, key: u64) -> Bool {
+  home = u32(@buckets.home(key))
+  var waiting: u32 = 0
+  for place in 0..queue_size {
+    waiting |= if @homes[place] == home { u32(1) << place } else { 0 }
+  }
+
+  if waiting != 0 {
+    // A bucket always takes a newcomer, so if just one is waiting for it, that one will be there.
+    if waiting & (waiting - 1) == 0 and @keys[waiting.trailing_zeros()] == key { return true }
+    hint.cold_path()
+    @empty_queue()
+  }
+
+  has_byte(@tags[home], tag_of(key)) and @buckets.has(key)
 }
 
 // Stores a key that `has` didn't find.
 pub inline fn DeadEnds.record(edit self, key: u64, work: Work) {
-  shift = 8 * @buckets.record(key, work)
+  reused = @oldest
+  @store(reused)
+  @keys[reused] = key
+  @works[reused] = work
+  @oldest = (reused + 1) % queue_size
+
+  // The homes are written as one vector, since the next lookup couldn't read them as one until a
+  // narrower store had finished.
+  (home, lane) = (u32(@buckets.home(key)), u32(reused))
+  var homes = @homes
+  for place in 0..queue_size {
+    homes[place] = if u32(place) == lane { home } else { homes[place] }
+  }
+
+  @homes = homes
+}
+
+fn DeadEnds.empty_queue(edit self) {
+  hint.no_inline()
+  for turn in 0..queue_size { @store((@oldest + turn) % queue_size) }
+  @homes.fill(nowhere)
+}
+
+// Puts the dead end that's waiting at that place, if there is one, in its bucket.
+inline fn DeadEnds.store(edit self, place: Place) {
+  if @homes[place] == nowhere { return }
+  key = @keys[place]
+  shift = 8 * @buckets.record(key, @works[place])
   edit tags = @tags[@buckets.home(key)]
   tags = (tags & ~(u64(0xff) << shift)) | (u64(tag_of(key)) << shift)
 }

@@ -7,12 +7,14 @@ fn any_key(edit generator: random.Rng) -> u64 {
 }
 
 test "it answers just as the buckets alone do" (seed: u64) {
-  index_bits = Int(seed % 5)
+  (index_bits, lookup_odds) = (Int(seed % 5), each(1, 4, 12))
   var dead_ends = DeadEnds.new(index_bits), plain = Buckets.new(index_bits)
   var generator = random.new(seed)
   for _ in 0..400 {
     key = any_key(edit generator)
-    expect dead_ends.has(key) == plain.has(key)
+
+    // A lookup often empties the queue, so some keys go without, to let it fill and go round.
+    if generator.below(lookup_odds) == 0 { expect dead_ends.has(key) == plain.has(key) }
     if not plain.has(key) {
       work = 1 + generator.below(4)
       dead_ends.record(key, work)
@@ -24,6 +26,24 @@ test "it answers just as the buckets alone do" (seed: u64) {
       plain.clear()
     }
   }
+}
+
+test "a waiting dead end is found, until a later one for its bucket pushes it out" {
+  var dead_ends = DeadEnds.new(0)
+  for top in 1..=8 { dead_ends.record(u64(top) << 56, 100) }
+  expect dead_ends.has(1 << 56)
+
+  dead_ends.record(9 << 56, 1)
+  expect dead_ends.has(9 << 56)
+  dead_ends.record(10 << 56, 1)
+  expect not dead_ends.has(9 << 56) and dead_ends.has(10 << 56)
+}
+
+test "clearing the table also forgets the dead ends that are waiting" {
+  var dead_ends = DeadEnds.new(4)
+  dead_ends.record(7, 1)
+  dead_ends.clear()
+  expect not dead_ends.has(7)
 }
 
 test "a tag is found in any slot, and its neighbors aren't taken for it" {

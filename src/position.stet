@@ -16,6 +16,9 @@ const first_boat_spot = rules.column_count * rules.column_height
 
 type Spot = Int where 0 <= it < 64
 
+// No card lies here, so a step from it changes nothing.
+const unused_spot = 63
+
 // `free` has the spots of the last card of each column, and of the boat's card.
 pub data Position { key: u64, free: u64, flood: Rank, ebb: Rank }
 
@@ -154,6 +157,12 @@ pub inline fn Layout.key_after(self, position: Position, step: Step) -> u64 {
     :level_flood | :level_ebb => @level_key[step.from]
     :stow => @stow_key[step.from]
   }
+}
+
+// Returns the key after the first step of that kind, or the position's own if there's none.
+pub inline fn Layout.first_key(self, position: Position, kind: Kind) -> u64 {
+  from = (@steps(position, kind).spots | bit(unused_spot)).trailing_zeros()
+  @key_after(position, Step { kind, from })
 }
 
 pub inline fn Layout.after(self, position: Position, step: Step) -> Position {

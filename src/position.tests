@@ -17,6 +17,11 @@ fn expect_to_follow(start: Game, seed: u64) {
     steps = steps_of(layout, position)
     expect steps.map(step => step.move()) == moves_to_try(game)
     expect moves_of(game) == moves_to_try(game)
+    for kind in Kind.all {
+      first = layout.steps(position, kind).first().map(each => layout.key_after(position, each))
+      expect layout.first_key(position, kind) == (first else position.key)
+    }
+
     step = generator.choice(steps) else break
     key = layout.key_after(position, step)
     position = layout.after(position, step)

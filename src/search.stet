@@ -89,6 +89,13 @@ simd fn Solver.explore(edit self, position: Position) -> Outcome {
   examined_earlier = @examined
   @examined += 1
 
+  // Some kind nearly always has no step, and then this position's own bucket is fetched.
+  @dead_ends.prefetch(@layout.first_key(position, :rise))
+  @dead_ends.prefetch(@layout.first_key(position, :fall))
+  @dead_ends.prefetch(@layout.first_key(position, :level_flood))
+  @dead_ends.prefetch(@layout.first_key(position, :level_ebb))
+  @dead_ends.prefetch(@layout.first_key(position, :stow))
+
   // Each kind has its own copy of the loop, with its own tables, and branches that the processor
   // can learn apart from the others.
   var outcome = @try_steps(position, :rise)
