@@ -34,7 +34,7 @@ pub fn Buckets.new(index_bits: IndexBits) -> Buckets {
   Buckets { buckets: List.filled(1 << index_bits, empty_bucket) }
 }
 
-pub fn Buckets.clear(edit self) { @buckets.fill(empty_bucket) }
+pub fn Buckets.clear(edit self, home: Int) { @buckets[home] = empty_bucket }
 
 pub inline fn Buckets.has(self, key: u64) -> Bool {
   tested claim result

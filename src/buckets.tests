@@ -6,12 +6,12 @@ test "an empty table has nothing, not even a key whose top is 0" {
   expect not Buckets.new(each(0, 4)).has(each(u64(0), 1, 1 << 24, u64.max_value()))
 }
 
-test "the extreme keys and works are kept, until the table is cleared" {
+test "the extreme keys and works are kept, until their bucket is cleared" {
   var buckets = Buckets.new(4)
   key = each(u64(0), u64.max_value())
   _ = buckets.record(key, each(1, max_work))
   expect buckets.has(key) and not buckets.has(key ^ (1 << 24)) and not buckets.has(key ^ 1)
-  buckets.clear()
+  buckets.clear(buckets.home(key))
   expect not buckets.has(key)
 }
 

@@ -1,8 +1,8 @@
 // The search's way into the table of dead ends. It gives just the answers that the buckets would,
 // but waits less for memory, since the buckets are too large for the processor's nearer caches.
 //
-// Each entry has a tag, which is its key's top byte. The tags take an eighth of the buckets' space,
-// and they alone show that nearly every new position isn't in the table.
+// Each entry has a tag, made from its key's top byte. The tags take an eighth of the buckets'
+// space, and they alone show that nearly every new position isn't in the table.
 //
 // A new dead end waits in a short queue, while its bucket is fetched. The queue is emptied before
 // any lookup whose answer it could change.
@@ -32,7 +32,11 @@ pub fn DeadEnds.new(index_bits: IndexBits) -> DeadEnds {
 }
 
 pub fn DeadEnds.clear(edit self) {
-  @buckets.clear()
+  // Most lost shuffles use only a few buckets.
+  for home, tags in @tags {
+    if tags != 0 { @buckets.clear(home) }
+  }
+
   @tags.fill(0)
   @homes.fill(nowhere)
 }
@@ -94,7 +98,8 @@ inline fn DeadEnds.store(edit self, place: Place) {
   tags = (tags & ~(u64(0xff) << shift)) | (u64(tag_of(key)) << shift)
 }
 
-inline fn tag_of(key: u64) -> u8 { u8(key >> 56) }
+// An empty slot's tag is 0, so no key's is.
+inline fn tag_of(key: u64) -> u8 { max(u8(key >> 56), 1) }
 
 // The xor makes a matching byte 0, and only a 0 can start a borrow.
 inline fn has_byte(bytes: u64, byte: u8) -> Bool {

@@ -23,7 +23,7 @@ test "it answers just as the buckets alone do" (seed: u64) {
 
     if generator.below(200) == 0 {
       dead_ends.clear()
-      plain.clear()
+      plain = Buckets.new(index_bits)
     }
   }
 }
@@ -44,6 +44,16 @@ test "clearing the table also forgets the dead ends that are waiting" {
   dead_ends.record(7, 1)
   dead_ends.clear()
   expect not dead_ends.has(7)
+}
+
+test "clearing the table empties a bucket whatever its one key's top byte is" {
+  var dead_ends = DeadEnds.new(4)
+  key = (each(u64(0), 1, 0xff) << 56) | 7
+  dead_ends.record(key, 1)
+  dead_ends.empty_queue()
+  expect dead_ends.has(key)
+  dead_ends.clear()
+  expect not dead_ends.has(key) and not dead_ends.buckets.has(key)
 }
 
 test "a tag is found in any slot, and its neighbors aren't taken for it" {
