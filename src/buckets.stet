@@ -63,7 +63,7 @@ pub inline fn Buckets.has(self, key: u64) -> Bool {
 // that entry's slot.
 pub inline fn Buckets.record(edit self, key: u64, work: Work) -> Slot {
   tested claim @has(key)
-  tested claim @buckets.size == old @buckets.size
+  claim @buckets.size == old @buckets.size
 
   // Only one entry is given up, and none in its bucket took less work.
   tested claim every index, bucket in old @buckets {
@@ -73,7 +73,7 @@ pub inline fn Buckets.record(edit self, key: u64, work: Work) -> Slot {
     }
   }
 
-  tested claim any slot in 0..bucket_entries {
+  claim any slot in 0..bucket_entries {
     entry = entry_at(@buckets[@home(key)], slot)
     is_entry_for(entry, key) and work_of(entry) == work
   }
@@ -102,7 +102,7 @@ inline fn low_half(key: u64) -> u32 { u32.wrap(key) & ~work_mask }
 inline fn is_low_half_for(low: u32, key: u64) -> Bool { (low ^ low_half(key)) -% 1 < work_mask }
 
 inline fn cheapest_slot(bucket: Bucket) -> Int {
-  tested claim 0 <= result < bucket_entries
+  claim 0 <= result < bucket_entries
   tested claim every slot in 0..bucket_entries {
     work_of(entry_at(bucket, result)) <= work_of(entry_at(bucket, slot))
   }

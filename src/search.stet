@@ -44,13 +44,13 @@ pub fn Solver.forget(edit self) {
 // Examines at most `budget` positions. The dead ends that it finds are kept for later searches.
 pub fn Solver.solve(edit self, game: Game, budget: Int) -> Verdict {
   require budget >= 0
-  tested claim @examined <= budget
+  claim @examined <= budget
   claim if result is :won(win) { win.game == game }
 
   // Once any part of the search has been cut short, nothing more is recorded, and it says so.
-  tested claim before DeadEnds.record(_, _, _) { Solver.explore never returned :cut_short }
-  tested claim if Solver.explore returned :cut_short { result is :cut_short }
-  tested claim if result is :cut_short { @examined == budget }
+  claim before DeadEnds.record(_, _, _) { Solver.explore never returned :cut_short }
+  claim if Solver.explore returned :cut_short { result is :cut_short }
+  claim if result is :cut_short { @examined == budget }
 
   start = Position.of(game)
   @is_fresh = false
@@ -72,17 +72,17 @@ fn Solver.winning_moves(self) -> List<Move> {
 
 simd fn Solver.explore(edit self, position: Position) -> Outcome {
   claim never allocates
-  tested claim @budget == old @budget
-  tested claim if old @examined <= @budget { @examined <= @budget }
+  claim @budget == old @budget
+  claim if old @examined <= @budget { @examined <= @budget }
 
   // A position that there's no budget for is cut short, and so is each one that led to it.
-  tested claim if old @examined >= @budget and not position.is_won() {
+  claim if old @examined >= @budget and not position.is_won() {
     result == :cut_short and DeadEnds.record never called
   }
 
-  tested claim result == :cut_short or Solver.explore never returned :cut_short
-  tested claim if result == :cut_short { @examined >= @budget }
-  tested claim before DeadEnds.record(_, _, _) { Solver.explore never returned :cut_short }
+  claim result == :cut_short or Solver.explore never returned :cut_short
+  claim if result == :cut_short { @examined >= @budget }
+  claim before DeadEnds.record(_, _, _) { Solver.explore never returned :cut_short }
 
   if position.is_won() { return :won }
   if @examined >= @budget { return :cut_short }
