@@ -49,6 +49,7 @@ Most of a search's time is spent waiting for memory. So a byte of each entry's k
 **Proved**
 - The game takes every legal move and no other. A move shifts just that card, and a refused one changes nothing.
 - A search that reaches a position that it has no budget for ends as cut short, and records no dead end from then on. Its count of positions never passes the budget.
+- Storing a dead end in the buckets leaves an entry with its key and its work, and doesn't change how many buckets there are.
 - The search allocates nothing as it explores.
 
 **Checked on every call**
