@@ -4,7 +4,6 @@
 // top 40 bits, and under them the work that it took to establish, which is never 0. So an empty
 // entry is 0, and is cheaper than any other. Two keys that share a bucket and their top 40 bits are
 // taken for each other.
-import hint
 
 pub const bucket_entries = 8
 const work_bits = 24
@@ -50,7 +49,6 @@ pub inline fn Buckets.has(self, key: u64) -> Bool {
   if is_low_half_for(bucket.lows[matches.trailing_zeros()], key) { return true }
 
   // Another entry has the same high half. That's so rare that the usual path has no loop.
-  hint.cold_path()
   var found = false
   for slot in 0..bucket_entries {
     found |= (bucket.highs[slot] == high_half(key)) & is_low_half_for(bucket.lows[slot], key)

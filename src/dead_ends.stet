@@ -6,7 +6,6 @@
 //
 // A new dead end waits in a short queue, while its bucket is fetched. The queue is emptied before
 // any lookup whose answer it could change.
-import hint
 import ./buckets { Buckets, IndexBits, Work }
 
 const queue_size = 8
@@ -57,7 +56,6 @@ pub inline fn DeadEnds.has(edit self, key: u64) -> Bool {
   if waiting != 0 {
     // A bucket always takes a newcomer, so if just one is waiting for it, that one will be there.
     if waiting & (waiting - 1) == 0 and @keys[waiting.trailing_zeros()] == key { return true }
-    hint.cold_path()
     @empty_queue()
   }
 
@@ -84,7 +82,6 @@ pub inline fn DeadEnds.record(edit self, key: u64, work: Work) {
 }
 
 fn DeadEnds.empty_queue(edit self) {
-  hint.no_inline()
   for turn in 0..queue_size { @store((@oldest + turn) % queue_size) }
   @homes.fill(nowhere)
 }
