@@ -28,6 +28,7 @@ const empty_bucket = Bucket { highs: [0; bucket_entries], lows: [0; bucket_entri
 
 // Stet has no way to ask for an alignment, but it starts a large list on a cache line.
 pub type Buckets { buckets: List<Bucket> } where 0 < buckets.size <= 1 << work_bits
+  claim @buckets.size.is_power_of_two()
 
 pub fn Buckets.new(index_bits: IndexBits) -> Buckets {
   Buckets { buckets: List.filled(1 << index_bits, empty_bucket) }
@@ -36,21 +37,35 @@ pub fn Buckets.new(index_bits: IndexBits) -> Buckets {
 pub fn Buckets.clear(edit self, home: Int) { @buckets[home] = empty_bucket }
 
 pub inline fn Buckets.has(self, key: u64) -> Bool {
-  tested claim result
+  claim result
     == any slot in 0..bucket_entries { is_entry_for(entry_at(@buckets[@home(key)], slot), key) }
 
   bucket = @buckets[@home(key)]
+  prove every slot in 0..bucket_entries {
+    is_entry_for(entry_at(bucket, slot), key)
+      == (bucket.highs[slot] == high_half(key) and is_low_half_for(bucket.lows[slot], key))
+  } by {
+    halves_match(bucket.highs[slot], bucket.lows[slot], key)
+  }
+
   var matches: u32 = 0
   for slot in 0..bucket_entries {
+    invariant every k in 0..32 {
+      has_bit32(matches, k) == (k < slot and bucket.highs[k] == high_half(key))
+    }
+
     matches |= if bucket.highs[slot] == high_half(key) { u32(1) << slot } else { 0 }
   }
 
   if matches == 0 { return false }
+  prove bucket.highs[matches.trailing_zeros()] == high_half(key)
   if is_low_half_for(bucket.lows[matches.trailing_zeros()], key) { return true }
 
   // Another entry has the same high half. That's so rare that the usual path has no loop.
   var found = false
   for slot in 0..bucket_entries {
+    invariant found == any k in 0..slot { is_entry_for(entry_at(bucket, k), key) }
+
     found |= (bucket.highs[slot] == high_half(key)) & is_low_half_for(bucket.lows[slot], key)
   }
 
@@ -60,11 +75,11 @@ pub inline fn Buckets.has(self, key: u64) -> Bool {
 // Stores a key that `has` didn't find, in place of its bucket's cheapest entry, and returns
 // that entry's slot.
 pub inline fn Buckets.record(edit self, key: u64, work: Work) -> Slot {
-  tested claim @has(key)
+  claim @has(key)
   claim @buckets.size == old @buckets.size
 
   // Only one entry is given up, and none in its bucket took less work.
-  tested claim every index, bucket in old @buckets {
+  claim every index, bucket in old @buckets {
     every slot in 0..bucket_entries {
       entry_at(@buckets[index], slot) == entry_at(bucket, slot)
         or (index == @home(key) and slot == cheapest_slot(bucket))
@@ -87,6 +102,7 @@ pub inline fn Buckets.prefetch(self, key: u64) { @buckets[@home(key)].highs.pref
 
 pub inline fn Buckets.home(self, key: u64) -> Int {
   claim 0 <= result < @buckets.size
+  claim result == key % @buckets.size
 
   Int(key & u64(@buckets.size - 1))
 }
@@ -101,13 +117,20 @@ inline fn is_low_half_for(low: u32, key: u64) -> Bool { (low ^ low_half(key)) -%
 
 inline fn cheapest_slot(bucket: Bucket) -> Int {
   claim 0 <= result < bucket_entries
-  tested claim every slot in 0..bucket_entries {
+  claim every slot in 0..bucket_entries {
     work_of(entry_at(bucket, result)) <= work_of(entry_at(bucket, slot))
   }
 
   // Each slot's number rides below its work, so one minimum finds it without a branch.
   var least = u32.max_value()
   for slot in 0..bucket_entries {
+    invariant every k in 0..slot { least <= 8 * work_of(entry_at(bucket, k)) + k }
+    invariant if slot == 0 {
+      least == u32.max_value()
+    } else {
+      least / 8 == work_of(entry_at(bucket, least % 8))
+    }
+
     least = min(least, ((bucket.lows[slot] & work_mask) << 3) | u32(slot))
   }
 
@@ -122,4 +145,9 @@ spec fn work_of(entry: u64) -> u64 { entry % (1 << work_bits) }
 
 spec fn is_entry_for(entry: u64, key: u64) -> Bool {
   work_of(entry) != 0 and entry >> work_bits == key >> work_bits
+}
+
+proof fn halves_match(high: u32, low: u32, key: u64) {
+  claim is_entry_for(u64(high) * (1 << 32) + low, key)
+    == (high == high_half(key) and is_low_half_for(low, key)) by bits
 }
