@@ -21,24 +21,30 @@ pub type Slot = Int where 0 <= it < bucket_entries
 
 // Each entry is split in two, so that one vector holds the same half of all eight. A lookup then
 // compares the high halves at once, and the works are all in the low ones.
-type Bucket { highs: Halves, lows: Halves }
+pub type Bucket { highs: Halves, lows: Halves }
 type Halves = [u32; bucket_entries]
 
-const empty_bucket = Bucket { highs: [0; bucket_entries], lows: [0; bucket_entries] }
+pub const empty_bucket = Bucket { highs: [0; bucket_entries], lows: [0; bucket_entries] }
 
 // Stet has no way to ask for an alignment, but it starts a large list on a cache line.
-pub type Buckets { buckets: List<Bucket> } where 0 < buckets.size <= 1 << work_bits
+pub type Buckets { pub readonly buckets: List<Bucket> } where 0 < buckets.size <= 1 << work_bits
   claim @buckets.size.is_power_of_two()
 
 pub fn Buckets.new(index_bits: IndexBits) -> Buckets {
+  claim result.buckets.size == 1 << index_bits
+  claim every bucket in result.buckets { bucket == empty_bucket }
+
   Buckets { buckets: List.filled(1 << index_bits, empty_bucket) }
 }
 
-pub fn Buckets.clear(edit self, home: Int) { @buckets[home] = empty_bucket }
+pub fn Buckets.clear(edit self, home: Int) {
+  claim @buckets == (old @buckets).with_item_at(home, empty_bucket)
+
+  @buckets[home] = empty_bucket
+}
 
 pub inline fn Buckets.has(self, key: u64) -> Bool {
-  claim result
-    == any slot in 0..bucket_entries { is_entry_for(entry_at(@buckets[@home(key)], slot), key) }
+  claim result == holds(@buckets[@home(key)], key)
 
   bucket = @buckets[@home(key)]
   prove every slot in 0..bucket_entries {
@@ -91,6 +97,10 @@ pub inline fn Buckets.record(edit self, key: u64, work: Work) -> Slot {
     is_entry_for(entry, key) and work_of(entry) == work
   }
 
+  spec earlier = (old @buckets)[(old self).home(key)]
+  claim result == cheapest_slot(earlier)
+  claim @buckets == (old @buckets).with_item_at(@home(key), after_recording(earlier, key, work))
+
   edit bucket = @buckets[@home(key)]
   cheapest = cheapest_slot(bucket)
   bucket.highs[cheapest] = high_half(key)
@@ -115,7 +125,7 @@ inline fn low_half(key: u64) -> u32 { u32.wrap(key) & ~work_mask }
 // The xor leaves only the work if the rest matches. Less one, an empty entry's work wraps around.
 inline fn is_low_half_for(low: u32, key: u64) -> Bool { (low ^ low_half(key)) -% 1 < work_mask }
 
-inline fn cheapest_slot(bucket: Bucket) -> Int {
+pub inline fn cheapest_slot(bucket: Bucket) -> Int {
   claim 0 <= result < bucket_entries
   claim every slot in 0..bucket_entries {
     work_of(entry_at(bucket, result)) <= work_of(entry_at(bucket, slot))
@@ -137,13 +147,43 @@ inline fn cheapest_slot(bucket: Bucket) -> Int {
   Int(least & 7)
 }
 
-spec fn entry_at(bucket: Bucket, slot: Int) -> u64 {
+pub spec fn holds(bucket: Bucket, key: u64) -> Bool {
+  any slot in 0..bucket_entries { is_entry_for(entry_at(bucket, slot), key) }
+}
+
+// What `record` makes of a bucket.
+pub spec fn after_recording(bucket: Bucket, key: u64, work: Work) -> Bucket {
+  opaque
+
+  claim every slot in 0..bucket_entries {
+    entry_at(result, slot)
+      == if slot == cheapest_slot(bucket) { entry_for(key, work) } else { entry_at(bucket, slot) }
+  }
+
+  // It holds the new key, and no other that it didn't hold before.
+  claim holds(result, key)
+  claim every other: u64 {
+    if holds(result, other) {
+      holds(bucket, other) or other >> work_bits == key >> work_bits
+    }
+  }
+
+  var later = bucket
+  given_up = cheapest_slot(bucket)
+  later.highs[given_up] = high_half(key)
+  later.lows[given_up] = low_half(key) | u32(work)
+  later
+}
+
+pub spec fn entry_for(key: u64, work: Work) -> u64 { u64(key - key % (1 << work_bits) + work) }
+
+pub spec fn entry_at(bucket: Bucket, slot: Int) -> u64 {
   u64(bucket.highs[slot]) * (1 << 32) + bucket.lows[slot]
 }
 
 spec fn work_of(entry: u64) -> u64 { entry % (1 << work_bits) }
 
-spec fn is_entry_for(entry: u64, key: u64) -> Bool {
+pub spec fn is_entry_for(entry: u64, key: u64) -> Bool {
   work_of(entry) != 0 and entry >> work_bits == key >> work_bits
 }
 
