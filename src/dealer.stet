@@ -17,6 +17,11 @@ pub type Reason = dead_end | cut_short
 
 // Returns the first shuffle, from this seed on, in which the search finds a win.
 pub fn deal(edit solver: Solver, first_seed: u64, budget: Budget, tell: fn(PassedOver)) -> Deal {
+  // No shuffle's search sees a dead end from an earlier one, and each has the whole budget.
+  claim before Solver.solve(searcher, _, allowed) {
+    searcher.remembers_nothing() and allowed == budget
+  }
+
   var seed = first_seed
   loop {
     // Entries from other shuffles would change how far the budget goes, and so what's offered.

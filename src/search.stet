@@ -31,12 +31,17 @@ pub type Solver {
   line: [Step?; longest_line] = [none; longest_line],
   line_size: Size = 0,
 }
+  claim if @is_fresh { @dead_ends.is_empty() }
+
+pub spec fn Solver.remembers_nothing(self) -> Bool { @dead_ends.is_empty() }
 
 pub fn Solver.new(index_bits: buckets.IndexBits = table_index_bits) -> Solver {
   Solver { dead_ends: DeadEnds.new(index_bits) }
 }
 
 pub fn Solver.forget(edit self) {
+  claim @remembers_nothing()
+
   if not @is_fresh { @dead_ends.clear() }
   @is_fresh = true
 }
@@ -71,8 +76,9 @@ fn Solver.winning_moves(self) -> List<Move> {
 }
 
 simd fn Solver.explore(edit self, position: Position) -> Outcome {
+  proved require not @is_fresh
   claim never allocates
-  claim @budget == old @budget
+  claim @budget == old @budget and not @is_fresh
   claim if old @examined <= @budget { @examined <= @budget }
 
   // A position that there's no budget for is cut short, and so is each one that led to it.
@@ -111,6 +117,8 @@ simd fn Solver.explore(edit self, position: Position) -> Outcome {
 
 // Returns :dead_end if every step of that kind leads to one.
 inline fn Solver.try_steps(edit self, position: Position, kind: Kind) -> Outcome {
+  proved require not @is_fresh
+
   for step in @layout.steps(position, kind) {
     if @dead_ends.has(@layout.key_after(position, step)) { continue }
     outcome = @explore(@layout.after(position, step))
