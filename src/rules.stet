@@ -55,6 +55,7 @@ pub fn Game.play(edit self, move: Move) {
   claim succeeds == is_legal(old self, move)
   claim if fails { self == old self }
   claim if succeeds { is_result_of(old self, move, self) }
+  claim if succeeds { self == after_move(old self, move) }
 
   // A card leaves the columns and the boat only by going on a pile, and none comes back.
   claim if succeeds {
@@ -78,7 +79,7 @@ pub fn Game.play(edit self, move: Move) {
 pub fn Game.cards_left(self) -> Int { @columns.sum(column => column.size) + Int(@boat is not none) }
 
 pub fn Game.is_won(self) -> Bool {
-  claim result == (@boat is none and every column in @columns { column.is_empty() })
+  claim result == is_cleared(self)
 
   @cards_left() == 0
 }
@@ -95,18 +96,47 @@ pub fn Game.legal_moves(self) -> List<Move> {
 }
 
 // The rules again, for the claims. They share no helper with the code above.
-spec fn moved_card(game: Game, move: Move) -> Card? {
+pub spec fn moved_card(game: Game, move: Move) -> Card? {
   :column(index) = move.from else return game.boat
   game.columns[index].get(game.columns[index].size - 1)
 }
 
-spec fn is_legal(game: Game, move: Move) -> Bool {
+pub spec fn is_legal(game: Game, move: Move) -> Bool {
   card = moved_card(game, move) else return false
   match move.to {
     :flood => (card.rank - game.flood.rank).floor_mod(13) <= 1
     :ebb => (game.ebb.rank - card.rank).floor_mod(13) <= 1
     :boat => game.boat is none
   }
+}
+
+pub spec fn is_cleared(game: Game) -> Bool {
+  game.boat is none and every column in game.columns { column.is_empty() }
+}
+
+// Each move is legal in its turn, and they leave no card.
+pub spec fn wins(game: Game, moves: [Move]) -> Bool {
+  decreases moves.size
+
+  if moves.is_empty() { return is_cleared(game) }
+  is_legal(game, moves[0]) and wins(after_move(game, moves[0]), moves[1..])
+}
+
+pub spec fn after_move(game: Game, move: Move) -> Game {
+  card = moved_card(game, move) else return game
+  var later = game
+  match move.from {
+    :column(index) => later.columns[index] = game.columns[index][..game.columns[index].size - 1]
+    :boat => later.boat = none
+  }
+
+  match move.to {
+    :flood => later.flood = card
+    :ebb => later.ebb = card
+    :boat => later.boat = card
+  }
+
+  later
 }
 
 // The card has gone from its source to its target, and nothing else has changed.

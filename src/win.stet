@@ -1,20 +1,24 @@
 // A game together with moves that win it. The only way to get one is to pass the replay.
-import ./rules { Game, Move }
+import ./rules { Game, Move, wins }
 
 pub type Win { pub readonly game: Game, pub readonly moves: List<Move> }
-  claim is_winning(@game, @moves)
+  claim wins(@game, @moves)
 
 // Returns none unless the moves win the game.
 pub fn Win.of(game: Game, moves: [Move]) -> Win? {
-  claim (result is not none) == is_winning(game, moves)
+  claim (result is not none) == wins(game, moves)
   claim if result is some(win) { win.game == game and win.moves == moves }
 
   if is_winning(game, moves) { Win { game, moves } } else { none }
 }
 
 pub fn is_winning(game: Game, moves: [Move]) -> Bool {
+  claim result == wins(game, moves)
+
   var replayed = game
-  for move in moves {
+  for at, move in moves {
+    invariant wins(replayed, moves[at..]) == wins(game, moves)
+
     replayed.play(move) catch _ { return false }
   }
 
