@@ -25,6 +25,19 @@ test "it finds a win just when a plain search does" (seed: u64) {
   expect_right(solver.solve(game, plenty), game, edit known)
 }
 
+test "the shuffles that it gives up on are lost even if every move to the boat is tried" {
+  var solver = Solver.new(roomy_table), losses = 0
+  for seed in 1..=300 {
+    game = Game.shuffled(u64(seed))
+    if solver.solve(game, 3000) is not :dead_end { continue }
+    var known = Map<Game, Bool>()
+    expect not can_be_won(game, edit known)
+    losses += 1
+  }
+
+  expect losses == 48
+}
+
 // A search that forgets nearly everything takes exponential time, so these games are smaller.
 test "it's still right with a single bucket" (seed: u64) {
   game = small_game(seed, card_count: 9)

@@ -1,0 +1,83 @@
+// What it means that a game can be won, and why the search needn't try every move to the boat.
+// This is all proof, and none of it is built.
+import ./rules { Game, Move, after_move, is_cleared, is_legal, wins }
+
+pub spec fn can_be_won(game: Game) -> Bool {
+  opaque
+
+  decreases most_moves(game)
+
+  is_cleared(game) or any move: Move { is_legal(game, move) and can_be_won(after_move(game, move)) }
+}
+
+// Each card in the columns moves at most twice, and the boat's once.
+pub spec fn most_moves(game: Game) -> Int {
+  claim result >= 0
+
+  2 * game.columns.sum(column => column.size) + Int(game.boat is not none)
+}
+
+// A move to the boat has to free a card which a pile would take at once.
+pub spec fn is_worth_trying(game: Game, move: Move) -> Bool {
+  later = after_move(game, move)
+  is_legal(game, move)
+    and (move.to != :boat
+      or is_legal(later, Move { from: move.from, to: :flood })
+      or is_legal(later, Move { from: move.from, to: :ebb }))
+}
+
+pub proof fn a_win_shows_it(game: Game, moves: [Move]) {
+  require wins(game, moves)
+  decreases moves.size
+  claim can_be_won(game)
+
+  if not moves.is_empty() { a_win_shows_it(after_move(game, moves[0]), moves[1..]) }
+  unfold can_be_won(game)
+}
+
+// Leaving out the other moves to the boat loses no win.
+pub proof fn no_win_is_lost(game: Game) {
+  require not is_cleared(game)
+  require every move: Move {
+    if is_worth_trying(game, move) { not can_be_won(after_move(game, move)) }
+  }
+
+  claim not can_be_won(game)
+
+  prove every move: Move {
+    if is_legal(game, move) { not can_be_won(after_move(game, move)) }
+  } by {
+    if not is_worth_trying(game, move) { idle_stow_loses(game, move) }
+  }
+
+  unfold can_be_won(game)
+}
+
+proof fn idle_stow_loses(game: Game, stow: Move) {
+  require is_legal(game, stow), not is_worth_trying(game, stow)
+  require every move: Move {
+    if is_worth_trying(game, move) { not can_be_won(after_move(game, move)) }
+  }
+
+  claim not can_be_won(after_move(game, stow))
+
+  stowed = after_move(game, stow)
+  prove every next: Move {
+    if is_legal(stowed, next) { not can_be_won(after_move(stowed, next)) }
+  } by {
+    if next.from == :boat {
+      // The card could have gone straight to that pile.
+      straight = Move { from: stow.from, to: next.to }
+      prove is_worth_trying(game, straight)
+      prove after_move(game, straight) == after_move(stowed, next)
+    } else {
+      // The other column's card could have gone first.
+      first = after_move(game, next)
+      prove next.from != stow.from and is_worth_trying(game, next)
+      prove is_legal(first, stow) and after_move(first, stow) == after_move(stowed, next)
+      unfold can_be_won(first)
+    }
+  }
+
+  unfold can_be_won(stowed)
+}
