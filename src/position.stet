@@ -7,8 +7,10 @@
 //
 // The key is the xor of one random number for each card, chosen by its place, its height and its
 // rank. So it depends on nothing but the position, and not on where the search began.
+part proofs/position
+
 import random
-import ./cards { Rank }
+import ./cards { Card, Rank }
 import ./rules { Game, Move, Target }
 
 // The columns' spots come first, each column's from the bottom up.
@@ -23,9 +25,34 @@ const unused_spot = 63
 pub data Position { key: u64, free: u64, flood: Rank, ebb: Rank }
 
 pub fn Position.of(game: Game) -> Position {
+  claim result.key == key_from_scratch(game) and are_free_spots(result.free, game)
+
   var key = pile_key(flood, game.flood.rank) ^ pile_key(ebb, game.ebb.rank), free: u64 = 0
   for index, column in game.columns {
-    for depth, card in column { key ^= spot_key(column_spot(index, depth), card.rank) }
+    invariant key == piles_key(game) ^ columns_key(game, index)
+    invariant every spot in 0..64 {
+      has_bit(free, spot) == (spot < index * rules.column_height and is_free(game, spot))
+    }
+
+    for depth, card in column {
+      invariant key
+        == piles_key(game) ^ columns_key(game, index) ^ column_key(index, column[..depth])
+
+      proof {
+        card_is_added(index, column, depth)
+        xors_regroup(
+          piles_key(game) ^ columns_key(game, index),
+          column_key(index, column[..depth]),
+          number(index, depth, card.rank),
+        )
+      }
+
+      key ^= spot_key(column_spot(index, depth), card.rank)
+    }
+
+    prove column[..column.size] == column
+    proof xors_regroup(piles_key(game), columns_key(game, index), column_key(index, column))
+
     if not column.is_empty() { free |= bit(column_spot(index, column.size - 1)) }
   }
 
@@ -223,3 +250,52 @@ fn spot_key(spot: Spot, rank: Rank) -> u64 {
 }
 
 fn pile_key(pile: Int, rank: Rank) -> u64 { card_keys[pile][0][rank] }
+
+// The key as the top of this file defines it, from the cards of a whole game.
+pub spec fn key_from_scratch(game: Game) -> u64 {
+  opaque
+  piles_key(game) ^ columns_key(game, rules.column_count) ^ boat_key(game)
+}
+
+spec fn number(place: Int, cards_under: Int, rank: Rank) -> u64 {
+  opaque
+
+  require 0 <= place < place_count, 0 <= cards_under < rules.column_height
+
+  card_keys[place][cards_under][rank]
+}
+
+spec fn piles_key(game: Game) -> u64 {
+  number(flood, 0, game.flood.rank) ^ number(ebb, 0, game.ebb.rank)
+}
+
+spec fn boat_key(game: Game) -> u64 {
+  if game.boat is some(card) { number(boat, 0, card.rank) } else { 0 }
+}
+
+// Of the first `count` columns.
+spec fn columns_key(game: Game, count: Int) -> u64 {
+  require 0 <= count <= rules.column_count
+
+  if count == 0 { return 0 }
+  columns_key(game, count - 1) ^ column_key(count - 1, game.columns[count - 1])
+}
+
+spec fn column_key(index: rules.ColumnIndex, column: [Card]) -> u64 {
+  require column.size <= rules.column_height
+
+  card = column.last() else return 0
+  column_key(index, column[..column.size - 1]) ^ number(index, column.size - 1, card.rank)
+}
+
+spec fn are_free_spots(spots: u64, game: Game) -> Bool {
+  every spot in 0..64 { has_bit(spots, spot) == is_free(game, spot) }
+}
+
+spec fn is_free(game: Game, spot: Spot) -> Bool {
+  if spot >= first_boat_spot {
+    return game.boat is some(card) and spot == boat_spot(card.rank)
+  }
+
+  game.columns[spot / rules.column_height].size == spot % rules.column_height + 1
+}
