@@ -112,23 +112,42 @@ pub type Layout {
 pub fn Layout.empty() -> Layout { Layout {} }
 
 pub fn Layout.of(game: Game) -> Layout {
+  claim result.fits(game)
+
   var layout = Layout {}
   for index, column in game.columns {
+    invariant layout.is_made_up_to(game, index * rules.column_height)
+
     for depth, card in column {
+      invariant layout.is_made_up_to(game, index * rules.column_height + depth)
+
       under = if depth > 0 { column[depth - 1].rank } else { none }
       layout.add(column_spot(index, depth), card.rank, under)
     }
   }
 
-  for rank in cards.ace..=cards.king { layout.add(boat_spot(rank), rank, none) }
+  for rank in cards.ace..cards.king + 1 {
+    invariant layout.is_made_up_to(game, first_boat_spot + rank - cards.ace)
+
+    layout.add(boat_spot(rank), rank, none)
+  }
+
   layout
 }
 
 fn Layout.add(edit self, spot: Spot, rank: Rank, rank_under: Rank?) {
+  proved require @has_at(spot, none) and (rank_under is none or spot > 0)
+  claim @has_at(spot, Lying { rank, rank_under })
+  claim every other in 0..64 {
+    every lying: Lying? {
+      if other != spot and (old self).has_at(other, lying) { @has_at(other, lying) }
+    }
+  }
+
   (below, above) = (cards.rank_below(rank), cards.rank_above(rank))
-  @level[rank] |= bit(spot)
-  @above[below] |= bit(spot)
-  @below[above] |= bit(spot)
+  mark(edit @level, rank, spot)
+  mark(edit @above, below, spot)
+  mark(edit @below, above, spot)
 
   lifted = spot_key(spot, rank)
   @level_key[spot] = lifted
@@ -139,11 +158,25 @@ fn Layout.add(edit self, spot: Spot, rank: Rank, rank_under: Rank?) {
   @played_free[spot] = bit(spot)
   if rank_under is some(under) {
     @played_free[spot] |= bit(spot - 1)
-    for pile in [under, cards.rank_below(under)] { @blocks_flood[pile] |= bit(spot) }
-    for pile in [under, cards.rank_above(under)] { @blocks_ebb[pile] |= bit(spot) }
+    mark(edit @blocks_flood, under, spot)
+    mark(edit @blocks_flood, cards.rank_below(under), spot)
+    mark(edit @blocks_ebb, under, spot)
+    mark(edit @blocks_ebb, cards.rank_above(under), spot)
   }
 
   @stowed_free[spot] = @played_free[spot] | bit(boat_spot(rank))
+}
+
+fn mark(edit spots: ByRank<u64>, pile: Rank, spot: Spot) {
+  claim every rank in 0..rank_slots {
+    every each in 0..64 {
+      has_bit(spots[rank], each)
+        == (has_bit((old spots)[rank], each) or (rank == pile and each == spot))
+    }
+  }
+
+  proof set_bit_if(spots[pile], spot, true)
+  spots[pile] |= bit(spot)
 }
 
 // Returns every legal move of that kind, except that one to the boat has to free a card which a
@@ -298,4 +331,26 @@ spec fn is_free(game: Game, spot: Spot) -> Bool {
   }
 
   game.columns[spot / rules.column_height].size == spot % rules.column_height + 1
+}
+
+// The layout has each card that's left in this game, and each that the boat could hold.
+pub spec fn Layout.fits(self, game: Game) -> Bool {
+  opaque
+  every spot in 0..64 {
+    lying_at(game, spot) is none or @has_at(spot, lying_at(game, spot))
+  }
+}
+
+spec data Lying { rank: Rank, rank_under: Rank? }
+
+spec fn lying_at(game: Game, spot: Spot) -> Lying? {
+  if spot == unused_spot { return none }
+  if spot >= first_boat_spot {
+    return Lying { rank: spot - first_boat_spot + cards.ace, rank_under: none }
+  }
+
+  column = game.columns[spot / rules.column_height]
+  depth = spot % rules.column_height
+  card = column.get(depth) else return none
+  Lying { rank: card.rank, rank_under: if depth > 0 { column[depth - 1].rank } else { none } }
 }
