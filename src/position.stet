@@ -11,7 +11,7 @@ part proofs/position
 
 import random
 import ./cards { Card, Rank }
-import ./rules { Game, Move, Target }
+import ./rules { Game, Move, Target, after_move }
 
 // The columns' spots come first, each column's from the bottom up.
 const first_boat_spot = rules.column_count * rules.column_height
@@ -22,10 +22,20 @@ type Spot = Int where 0 <= it < 64
 const unused_spot = 63
 
 // `free` has the spots of the last card of each column, and of the boat's card.
-pub data Position { key: u64, free: u64, flood: Rank, ebb: Rank }
+pub type Position {
+  pub readonly key: u64,
+  free: u64,
+  flood: Rank,
+  ebb: Rank,
+  // The game that this stands for.
+  pub readonly game: ProofOnly<Game>,
+}
+  // The running key always equals the one computed from scratch.
+  claim @key == key_from_scratch(@game)
+  claim are_free_spots(@free, @game) and @flood == @game.flood.rank and @ebb == @game.ebb.rank
 
 pub fn Position.of(game: Game) -> Position {
-  claim result.key == key_from_scratch(game) and are_free_spots(result.free, game)
+  claim result.game == game
 
   var key = pile_key(flood, game.flood.rank) ^ pile_key(ebb, game.ebb.rank), free: u64 = 0
   for index, column in game.columns {
@@ -61,10 +71,15 @@ pub fn Position.of(game: Game) -> Position {
     free |= bit(boat_spot(card.rank))
   }
 
-  Position { key, free, flood: game.flood.rank, ebb: game.ebb.rank }
+  Position { key, free, flood: game.flood.rank, ebb: game.ebb.rank, game: proof_only(game) }
 }
 
-pub inline fn Position.is_won(self) -> Bool { @free == 0 }
+pub inline fn Position.is_won(self) -> Bool {
+  claim result == rules.is_cleared(@game)
+
+  proof none_is_free(@free, @game)
+  @free == 0
+}
 
 // The kinds of move, in the order that the search tries them. Playing level cards first would use
 // up ranks that a pile needs later, and takes over three times as many positions.
@@ -183,6 +198,12 @@ fn mark(edit spots: ByRank<u64>, pile: Rank, spot: Spot) {
 // pile would take at once. That loses no win, since any other move to the boat can wait until the
 // card under it is wanted, or else isn't needed.
 pub inline fn Layout.steps(self, position: Position, kind: Kind) -> Steps {
+  proved require @fits(position.game)
+  claim result.kind == kind
+  claim every from in 0..64 {
+    result.has(from) == is_step(position.game, Step { kind, from })
+  }
+
   wanted = match kind {
     :rise => @above[position.flood]
     :fall => @below[position.ebb]
@@ -195,13 +216,33 @@ pub inline fn Layout.steps(self, position: Position, kind: Kind) -> Steps {
     }
   }
 
+  proof boat_is_empty(position.free, position.game)
+  prove every from in 0..64 {
+    has_bit(position.free & wanted, from) == is_step(position.game, Step { kind, from })
+  } by {
+    both_have_bit(position.free, wanted, from)
+    if is_free(position.game, from) { free_card_is_known(self, position.game, from) }
+  }
+
   Steps { kind, spots: position.free & wanted }
 }
 
-pub type Steps { kind: Kind, spots: u64 }
+pub type Steps { pub readonly kind: Kind, spots: u64 }
+
+pub spec fn Steps.has(self, from: Int) -> Bool { has_bit(@spots, from) }
 
 pub Steps is Iterator {
   inline fn next(edit self) -> Step? {
+    claim @kind == old @kind
+    claim if result is some(step) { step.kind == @kind and (old self).has(step.from) }
+    claim every from in 0..64 {
+      @has(from) == ((old self).has(from) and result?.from != from)
+    }
+
+    claim if result is none {
+      every from in 0..64 { not @has(from) }
+    }
+
     if @spots == 0 { return none }
     from = @spots.trailing_zeros()
     @spots &= @spots - 1
@@ -221,12 +262,23 @@ pub inline fn Layout.key_after(self, position: Position, step: Step) -> u64 {
 
 // Returns the key after the first step of that kind, or the position's own if there's none.
 pub inline fn Layout.first_key(self, position: Position, kind: Kind) -> u64 {
+  proved require @fits(position.game)
+
   from = (@steps(position, kind).spots | bit(unused_spot)).trailing_zeros()
   @key_after(position, Step { kind, from })
 }
 
 pub inline fn Layout.after(self, position: Position, step: Step) -> Position {
+  proved require @fits(position.game) and is_step(position.game, step)
   claim result.key == @key_after(position, step)
+  claim result.game == after_move(position.game, step.move()) and @fits(result.game)
+
+  proof {
+    step_moves_its_card(position.game, step)
+    key_follows(self, position, step)
+    free_spots_follow(self, position, step)
+    layout_still_fits(self, position.game, step.move())
+  }
 
   freed = if step.kind == :stow { @stowed_free[step.from] } else { @played_free[step.from] }
   Position {
@@ -234,6 +286,7 @@ pub inline fn Layout.after(self, position: Position, step: Step) -> Position {
     free: position.free ^ freed,
     flood: if step.kind == :rise { ranks_above[position.flood] } else { position.flood },
     ebb: if step.kind == :fall { ranks_below[position.ebb] } else { position.ebb },
+    game: proof_only(after_move(position.game, step.move())),
   }
 }
 
@@ -353,4 +406,20 @@ spec fn lying_at(game: Game, spot: Spot) -> Lying? {
   depth = spot % rules.column_height
   card = column.get(depth) else return none
   Lying { rank: card.rank, rank_under: if depth > 0 { column[depth - 1].rank } else { none } }
+}
+
+// The card at its spot is free, and is one that a move of its kind takes.
+pub spec fn is_step(game: Game, step: Step) -> Bool {
+  opaque
+  Lying { rank, rank_under } = lying_at(game, step.from) else return false
+  (above, below) = (cards.rank_above(game.flood.rank), cards.rank_below(game.ebb.rank))
+  is_free(game, step.from) and match step.kind {
+    :rise => rank == above
+    :fall => rank == below
+    :level_flood => rank == game.flood.rank
+    :level_ebb => rank == game.ebb.rank
+    :stow => game.boat is none
+      and rank_under is some(under)
+      and [game.flood.rank, above, game.ebb.rank, below].has(under)
+  }
 }

@@ -9,6 +9,10 @@ fn moves_of(game: Game) -> List<Move> {
   steps_of(Layout.of(game), Position.of(game)).map(step => step.move())
 }
 
+fn parts_of(position: Position) -> (u64, u64, Rank, Rank) {
+  (position.key, position.free, position.flood, position.ebb)
+}
+
 // A hint's search starts in the middle of a game, so each position also gets a layout of its own.
 fn expect_to_follow(start: Game, seed: u64) {
   layout = Layout.of(start)
@@ -26,7 +30,8 @@ fn expect_to_follow(start: Game, seed: u64) {
     key = layout.key_after(position, step)
     position = layout.after(position, step)
     game.play(step.move())
-    expect position == Position.of(game) and position.key == key and key == plain_key(game)
+    expect parts_of(position) == parts_of(Position.of(game))
+    expect position.key == key and key == plain_key(game)
     expect position.is_won() == game.is_won()
   }
 }

@@ -4,8 +4,8 @@
 // position. Whether a position is a dead end therefore doesn't depend on how it was reached.
 import ./buckets
 import ./dead_ends { DeadEnds }
-import ./position { Kind, Layout, Position, Step }
-import ./rules { Game, Move }
+import ./position { Kind, Layout, Position, Step, is_step, key_from_scratch }
+import ./rules { Game, Move, after_move }
 import ./win { Win }
 
 // Each card in the columns moves at most twice.
@@ -57,13 +57,17 @@ pub fn Solver.solve(edit self, game: Game, budget: Int) -> Verdict {
   claim if Solver.explore returned :cut_short { result is :cut_short }
   claim if result is :cut_short { @examined == budget }
 
+  // The table is only given keys that equal the ones from scratch, since these two see to that.
+  claim never uses DeadEnds.has except [Solver.recalls]
+  claim never uses DeadEnds.record except [Solver.remember]
+
   start = Position.of(game)
   @is_fresh = false
   @layout = Layout.of(game)
   @budget = budget
   @examined = 0
   @line_size = 0
-  if @dead_ends.has(start.key) { return :dead_end }
+  if @recalls(start.key, start.game) { return :dead_end }
   match @explore(start) {
     :won => :won(Win.of(game, @winning_moves()) else panic("the search broke the rules"))
     :dead_end => :dead_end
@@ -76,9 +80,10 @@ fn Solver.winning_moves(self) -> List<Move> {
 }
 
 simd fn Solver.explore(edit self, position: Position) -> Outcome {
-  proved require not @is_fresh
+  proved require not @is_fresh and @layout.fits(position.game)
   claim never allocates
-  claim @budget == old @budget and not @is_fresh
+  claim @budget == old @budget and @layout == old @layout and not @is_fresh
+  claim @examined >= old @examined
   claim if old @examined <= @budget { @examined <= @budget }
 
   // A position that there's no budget for is cut short, and so is each one that led to it.
@@ -111,16 +116,28 @@ simd fn Solver.explore(edit self, position: Position) -> Outcome {
   if outcome == :dead_end { outcome = @try_steps(position, :stow) }
   if outcome != :dead_end { return outcome }
 
-  @dead_ends.record(position.key, min(@examined - examined_earlier, buckets.max_work))
+  @remember(position, @examined - examined_earlier)
   :dead_end
 }
 
 // Returns :dead_end if every step of that kind leads to one.
 inline fn Solver.try_steps(edit self, position: Position, kind: Kind) -> Outcome {
-  proved require not @is_fresh
+  proved require not @is_fresh and @layout.fits(position.game)
+  claim @budget == old @budget and @layout == old @layout and not @is_fresh
+  claim @examined >= old @examined
+  claim if old @examined <= @budget { @examined <= @budget }
+  claim result == :cut_short or Solver.explore never returned :cut_short
+  claim if result == :cut_short { @examined >= @budget }
+  claim before DeadEnds.record(_, _, _) { Solver.explore never returned :cut_short }
 
   for step in @layout.steps(position, kind) {
-    if @dead_ends.has(@layout.key_after(position, step)) { continue }
+    invariant @layout == old @layout and not @is_fresh and _rest.kind == kind
+    invariant every from in 0..64 {
+      if _rest.has(from) { is_step(position.game, Step { kind, from }) }
+    }
+
+    spec next = @layout.after(position, step)
+    if @recalls(@layout.key_after(position, step), proof_only(next.game)) { continue }
     outcome = @explore(@layout.after(position, step))
     if outcome == :dead_end { continue }
     if outcome == :won {
@@ -132,4 +149,21 @@ inline fn Solver.try_steps(edit self, position: Position, kind: Kind) -> Outcome
   }
 
   :dead_end
+}
+
+inline fn Solver.recalls(edit self, key: u64, _game: ProofOnly<Game>) -> Bool {
+  proved require not @is_fresh and key == key_from_scratch(_game)
+  claim identical(self, Solver { ..old self, dead_ends: @dead_ends })
+
+  @dead_ends.has(key)
+}
+
+inline fn Solver.remember(edit self, position: Position, examined: Int) {
+  proved require not @is_fresh and examined >= 1
+  claim identical(self, Solver { ..old self, dead_ends: @dead_ends })
+  claim before DeadEnds.record(_, key, work) {
+    key == key_from_scratch(position.game) and work == min(examined, 16_777_215)
+  }
+
+  @dead_ends.record(position.key, min(examined, buckets.max_work))
 }
