@@ -12,6 +12,7 @@ part proofs/position
 import random
 import ./cards { Card, Rank }
 import ./rules { Game, Move, Target, after_move }
+import ./winning { is_worth_trying }
 
 // The columns' spots come first, each column's from the bottom up.
 const first_boat_spot = rules.column_count * rules.column_height
@@ -422,4 +423,26 @@ pub spec fn is_step(game: Game, step: Step) -> Bool {
       and rank_under is some(under)
       and [game.flood.rank, above, game.ebb.rank, below].has(under)
   }
+}
+
+// There's a step for every move that's worth trying.
+pub spec fn step_for(game: Game, move: Move) -> Step {
+  opaque
+
+  require is_worth_trying(game, move)
+  claim is_step(game, result) and result.move() == move
+
+  rank = rules.moved_card(game, move)?.rank else never
+  from = match move.from {
+    :column(index) => column_spot(index, game.columns[index].size - 1)
+    :boat => boat_spot(rank)
+  }
+
+  kind: Kind = match move.to {
+    :flood => if rank == game.flood.rank { :level_flood } else { :rise }
+    :ebb => if rank == game.ebb.rank { :level_ebb } else { :fall }
+    :boat => :stow
+  }
+
+  Step { kind, from }
 }

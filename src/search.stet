@@ -4,9 +4,10 @@
 // position. Whether a position is a dead end therefore doesn't depend on how it was reached.
 import ./buckets
 import ./dead_ends { DeadEnds }
-import ./position { Kind, Layout, Position, Step, is_step, key_from_scratch }
+import ./position { Kind, Layout, Position, Step, is_step, key_from_scratch, step_for }
 import ./rules { Game, Move, after_move }
 import ./win { Win }
+import ./winning
 
 // Each card in the columns moves at most twice.
 const longest_line = 2 * rules.column_count * rules.column_height
@@ -57,6 +58,12 @@ pub fn Solver.solve(edit self, game: Game, budget: Int) -> Verdict {
   claim if Solver.explore returned :cut_short { result is :cut_short }
   claim if result is :cut_short { @examined == budget }
 
+  // Unless the table misleads it, it neither reports nor records a dead end that could be won.
+  claim if result is :dead_end { was_misled() or not winning.can_be_won(game) }
+  claim before Solver.remember(_, dead_end, _) {
+    was_misled() or not winning.can_be_won(dead_end.game)
+  }
+
   // The table is only given keys that equal the ones from scratch, since these two see to that.
   claim never uses DeadEnds.has except [Solver.recalls]
   claim never uses DeadEnds.record except [Solver.remember]
@@ -95,6 +102,11 @@ simd fn Solver.explore(edit self, position: Position) -> Outcome {
   claim if result == :cut_short { @examined >= @budget }
   claim before DeadEnds.record(_, _, _) { Solver.explore never returned :cut_short }
 
+  claim if result == :dead_end { was_misled() or not winning.can_be_won(position.game) }
+  claim before Solver.remember(_, dead_end, _) {
+    was_misled() or not winning.can_be_won(dead_end.game)
+  }
+
   if position.is_won() { return :won }
   if @examined >= @budget { return :cut_short }
   examined_earlier = @examined
@@ -116,6 +128,7 @@ simd fn Solver.explore(edit self, position: Position) -> Outcome {
   if outcome == :dead_end { outcome = @try_steps(position, :stow) }
   if outcome != :dead_end { return outcome }
 
+  proof if not was_misled() { no_step_wins(position.game) }
   @remember(position, @examined - examined_earlier)
   :dead_end
 }
@@ -129,11 +142,22 @@ inline fn Solver.try_steps(edit self, position: Position, kind: Kind) -> Outcome
   claim result == :cut_short or Solver.explore never returned :cut_short
   claim if result == :cut_short { @examined >= @budget }
   claim before DeadEnds.record(_, _, _) { Solver.explore never returned :cut_short }
+  claim if result == :dead_end {
+    was_misled() or every from in 0..64 { fails_to_win(position.game, Step { kind, from }) }
+  }
+
+  claim before Solver.remember(_, dead_end, _) {
+    was_misled() or not winning.can_be_won(dead_end.game)
+  }
 
   for step in @layout.steps(position, kind) {
     invariant @layout == old @layout and not @is_fresh and _rest.kind == kind
     invariant every from in 0..64 {
       if _rest.has(from) { is_step(position.game, Step { kind, from }) }
+    }
+
+    invariant was_misled() or every from in 0..64 {
+      _rest.has(from) or fails_to_win(position.game, Step { kind, from })
     }
 
     spec next = @layout.after(position, step)
@@ -166,4 +190,31 @@ inline fn Solver.remember(edit self, position: Position, examined: Int) {
   }
 
   @dead_ends.record(position.key, min(examined, buckets.max_work))
+}
+
+// The table said that a game was a dead end, though it can be won. That takes a key collision.
+spec fn was_misled() -> Bool {
+  any Solver.recalls(_, _, game) returned true { winning.can_be_won(game) }
+}
+
+spec fn fails_to_win(game: Game, step: Step) -> Bool {
+  not is_step(game, step) or not winning.can_be_won(after_move(game, step.move()))
+}
+
+proof fn no_step_wins(game: Game) {
+  require not rules.is_cleared(game)
+  require every kind: Kind {
+    every from in 0..64 { fails_to_win(game, Step { kind, from }) }
+  }
+
+  claim not winning.can_be_won(game)
+
+  prove every move: Move {
+    if winning.is_worth_trying(game, move) { not winning.can_be_won(after_move(game, move)) }
+  } by {
+    step = step_for(game, move)
+    prove fails_to_win(game, Step { kind: step.kind, from: step.from })
+  }
+
+  winning.no_win_is_lost(game)
 }
