@@ -412,6 +412,9 @@ spec fn lying_at(game: Game, spot: Spot) -> Lying? {
 // The card at its spot is free, and is one that a move of its kind takes.
 pub spec fn is_step(game: Game, step: Step) -> Bool {
   opaque
+
+  claim if result { rules.is_legal(game, step.move()) }
+
   Lying { rank, rank_under } = lying_at(game, step.from) else return false
   (above, below) = (cards.rank_above(game.flood.rank), cards.rank_below(game.ebb.rank))
   is_free(game, step.from) and match step.kind {

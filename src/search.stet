@@ -2,6 +2,8 @@
 //
 // A card moves only to the boat or to a pile, and never back, so no line of play repeats a
 // position. Whether a position is a dead end therefore doesn't depend on how it was reached.
+part proofs/search
+
 import ./buckets
 import ./dead_ends { DeadEnds }
 import ./position { Kind, Layout, Position, Step, is_step, key_from_scratch, step_for }
@@ -9,8 +11,8 @@ import ./rules { Game, Move, after_move }
 import ./win { Win }
 import ./winning
 
-// Each card in the columns moves at most twice.
-const longest_line = 2 * rules.column_count * rules.column_height
+// Each card in the columns moves at most twice, and the boat's once.
+const longest_line = 2 * rules.column_count * rules.column_height + 1
 
 // 2^17 buckets of 64 bytes are 8 MiB, and hold about a million dead ends.
 const table_index_bits = 17
@@ -64,6 +66,9 @@ pub fn Solver.solve(edit self, game: Game, budget: Int) -> Verdict {
     was_misled() or not winning.can_be_won(dead_end.game)
   }
 
+  // A line that it finds always passes the replay.
+  claim Win.of never returned none
+
   // The table is only given keys that equal the ones from scratch, since these two see to that.
   claim never uses DeadEnds.has except [Solver.recalls]
   claim never uses DeadEnds.record except [Solver.remember]
@@ -83,11 +88,15 @@ pub fn Solver.solve(edit self, game: Game, budget: Int) -> Verdict {
 }
 
 fn Solver.winning_moves(self) -> List<Move> {
+  proved require @line_size <= longest_line and has_no_gaps(@line[..@line_size])
+  claim result == moves_of(@line[..@line_size])
+
+  proof moves_are_reversed(@line[..@line_size])
   @line[..@line_size].reversed().map(step => (step else panic("the line has no gaps")).move())
 }
 
 simd fn Solver.explore(edit self, position: Position) -> Outcome {
-  proved require not @is_fresh and @layout.fits(position.game)
+  proved require not @is_fresh and @layout.fits(position.game) and @line_size == 0
   claim never allocates
   claim @budget == old @budget and @layout == old @layout and not @is_fresh
   claim @examined >= old @examined
@@ -102,6 +111,7 @@ simd fn Solver.explore(edit self, position: Position) -> Outcome {
   claim if result == :cut_short { @examined >= @budget }
   claim before DeadEnds.record(_, _, _) { Solver.explore never returned :cut_short }
 
+  claim if result == :won { @has_line_for(position.game) } else { @line_size == 0 }
   claim if result == :dead_end { was_misled() or not winning.can_be_won(position.game) }
   claim before Solver.remember(_, dead_end, _) {
     was_misled() or not winning.can_be_won(dead_end.game)
@@ -135,13 +145,14 @@ simd fn Solver.explore(edit self, position: Position) -> Outcome {
 
 // Returns :dead_end if every step of that kind leads to one.
 inline fn Solver.try_steps(edit self, position: Position, kind: Kind) -> Outcome {
-  proved require not @is_fresh and @layout.fits(position.game)
+  proved require not @is_fresh and @layout.fits(position.game) and @line_size == 0
   claim @budget == old @budget and @layout == old @layout and not @is_fresh
   claim @examined >= old @examined
   claim if old @examined <= @budget { @examined <= @budget }
   claim result == :cut_short or Solver.explore never returned :cut_short
   claim if result == :cut_short { @examined >= @budget }
   claim before DeadEnds.record(_, _, _) { Solver.explore never returned :cut_short }
+  claim if result == :won { @has_line_for(position.game) } else { @line_size == 0 }
   claim if result == :dead_end {
     was_misled() or every from in 0..64 { fails_to_win(position.game, Step { kind, from }) }
   }
@@ -151,7 +162,7 @@ inline fn Solver.try_steps(edit self, position: Position, kind: Kind) -> Outcome
   }
 
   for step in @layout.steps(position, kind) {
-    invariant @layout == old @layout and not @is_fresh and _rest.kind == kind
+    invariant @layout == old @layout and not @is_fresh and @line_size == 0 and _rest.kind == kind
     invariant every from in 0..64 {
       if _rest.has(from) { is_step(position.game, Step { kind, from }) }
     }
@@ -164,15 +175,25 @@ inline fn Solver.try_steps(edit self, position: Position, kind: Kind) -> Outcome
     if @recalls(@layout.key_after(position, step), proof_only(next.game)) { continue }
     outcome = @explore(@layout.after(position, step))
     if outcome == :dead_end { continue }
-    if outcome == :won {
-      @line[@line_size] = step
-      @line_size += 1
-    }
-
+    if outcome == :won { @add_to_line(step, position.game) }
     return outcome
   }
 
   :dead_end
+}
+
+// The line never outgrows its array.
+inline fn Solver.add_to_line(edit self, step: Step, _game: ProofOnly<Game>) {
+  proved require rules.is_legal(_game, step.move())
+    and @has_line_for(after_move(_game, step.move()))
+  claim never panics
+  claim @has_line_for(_game)
+  claim identical(self, Solver { ..old self, line: @line, line_size: @line_size })
+
+  proof winning.moves_run_out(_game, step.move())
+  @line[@line_size] = step
+  @line_size += 1
+  prove @line[..@line_size - 1] == (old @line)[..old @line_size]
 }
 
 inline fn Solver.recalls(edit self, key: u64, _game: ProofOnly<Game>) -> Bool {
@@ -195,26 +216,4 @@ inline fn Solver.remember(edit self, position: Position, examined: Int) {
 // The table said that a game was a dead end, though it can be won. That takes a key collision.
 spec fn was_misled() -> Bool {
   any Solver.recalls(_, _, game) returned true { winning.can_be_won(game) }
-}
-
-spec fn fails_to_win(game: Game, step: Step) -> Bool {
-  not is_step(game, step) or not winning.can_be_won(after_move(game, step.move()))
-}
-
-proof fn no_step_wins(game: Game) {
-  require not rules.is_cleared(game)
-  require every kind: Kind {
-    every from in 0..64 { fails_to_win(game, Step { kind, from }) }
-  }
-
-  claim not winning.can_be_won(game)
-
-  prove every move: Move {
-    if winning.is_worth_trying(game, move) { not winning.can_be_won(after_move(game, move)) }
-  } by {
-    step = step_for(game, move)
-    prove fails_to_win(game, Step { kind: step.kind, from: step.from })
-  }
-
-  winning.no_win_is_lost(game)
 }

@@ -17,6 +17,11 @@ pub spec fn most_moves(game: Game) -> Int {
   2 * game.columns.sum(column => column.size) + Int(game.boat is not none)
 }
 
+pub proof fn moves_run_out(game: Game, move: Move) {
+  require is_legal(game, move)
+  claim most_moves(after_move(game, move)) < most_moves(game) <= 101
+}
+
 // A move to the boat has to free a card which a pile would take at once.
 pub spec fn is_worth_trying(game: Game, move: Move) -> Bool {
   later = after_move(game, move)

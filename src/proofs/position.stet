@@ -80,7 +80,6 @@ proof fn step_moves_its_card(game: Game, step: Step) {
   require is_step(game, step)
 
   spec later = after_move(game, step.move())
-  claim rules.is_legal(game, step.move())
   claim is_free(game, step.from)
     and lying_at(game, step.from)?.rank == rules.moved_card(game, step.move())?.rank
   claim later.flood.rank

@@ -1,0 +1,50 @@
+// Terms and lemmas for the proof of the search.
+part of search
+
+spec fn fails_to_win(game: Game, step: Step) -> Bool {
+  not is_step(game, step) or not winning.can_be_won(after_move(game, step.move()))
+}
+
+proof fn no_step_wins(game: Game) {
+  require not rules.is_cleared(game)
+  require every kind: Kind {
+    every from in 0..64 { fails_to_win(game, Step { kind, from }) }
+  }
+
+  claim not winning.can_be_won(game)
+
+  prove every move: Move {
+    if winning.is_worth_trying(game, move) { not winning.can_be_won(after_move(game, move)) }
+  } by {
+    step = step_for(game, move)
+    prove fails_to_win(game, Step { kind: step.kind, from: step.from })
+  }
+
+  winning.no_win_is_lost(game)
+}
+
+spec fn Solver.has_line_for(self, game: Game) -> Bool {
+  @line_size <= min(winning.most_moves(game), longest_line)
+    and has_no_gaps(@line[..@line_size])
+    and rules.wins(game, moves_of(@line[..@line_size]))
+}
+
+spec fn has_no_gaps(line: [Step?]) -> Bool {
+  every step in line { step is not none }
+}
+
+// A line has its last step first.
+spec fn moves_of(line: [Step?]) -> [Move] {
+  if line.is_empty() { return [] }
+  step = line[line.size - 1] else return []
+  [step.move()] + moves_of(line[..line.size - 1])
+}
+
+proof fn moves_are_reversed(line: [Step?]) {
+  require has_no_gaps(line)
+  decreases line.size
+  claim moves_of(line).size == line.size
+  claim every at in 0..line.size { line[line.size - 1 - at]?.move() == moves_of(line)[at] }
+
+  if not line.is_empty() { moves_are_reversed(line[..line.size - 1]) }
+}
