@@ -1,4 +1,5 @@
 import random
+import ./notation
 import ./plain_search { PlainSolver }
 import ./samples { can_be_won, game_of, played, small_game }
 
@@ -130,6 +131,36 @@ test "a dead end's work is the number of positions examined for it" {
   }
 
   expect solver.dead_ends.has(Position.of(game).key) == (more < 0)
+}
+
+test "work that passes its 24 bits is kept as the most that fits" {
+  set_time_limit(120s)
+  var solver = Solver.new(), game = Game.shuffled(227)
+  for word in "4f 4f 7f 9f 5b 5e 5e 7e 7f be 8e 9b".words() {
+    typed = notation.parse(word) else panic("it's a move")
+    game.play(Move { from: typed.from, to: typed.to else panic("it has a target") })
+  }
+
+  expect solver.solve(game, plenty) == :dead_end and solver.examined > buckets.max_work
+
+  // It's found under its own key, and outlasts newcomers to its bucket that took just one less.
+  key = Position.of(game).key
+  for top in 1..=16 {
+    solver.dead_ends.record(key ^ (u64(top) << 24), buckets.max_work - 1)
+  }
+
+  expect solver.dead_ends.has(key)
+}
+
+// The search tries the boat last, so it only wins by a move there if it plays the card under it
+// next. That can happen twice in a column, which makes 70 moves.
+test "it finds a line of the greatest length that it ever needs" {
+  columns = "QKJ2A 2QK78 67323 86T93 T9QJ3 2A54Q 745JQ 9TJ6T 65873 KQA47".words().list()
+  game = game_of(5, 2, columns)
+  var solver = Solver.new(roomy_table), plain = PlainSolver.new(roomy_table)
+  verdict = solver.solve(game, plenty)
+  expect verdict is :won(win) and win.moves.size == 70 and played(game, win.moves).is_won()
+  expect verdict == plain.solve(game, plenty)
 }
 
 test "a game that's already won needs no moves and no budget" {

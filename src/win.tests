@@ -18,3 +18,12 @@ test "a win can be resumed only from a game on its way" {
   expect whole.resumed_at(samples.played(game, moves[..made]))?.moves == moves[made..]
   expect whole.resumed_at(game_of(5, 11, ["67"])) is none
 }
+
+test "the longest win that the rules allow takes every card through the boat" {
+  game = game_of(5, 12, List.filled(10, "55555"))
+  moves = List
+    .filled_by(50, at => at / 5 + 1)
+    .flat_map(number => [from_column(number, :boat), from_boat(:flood)])
+  expect Win.of(game, moves)?.moves.size == 100
+  expect Win.of(game, moves[..99]) is none
+}
