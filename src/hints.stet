@@ -1,7 +1,8 @@
 // Finds a winning move for the player, or else a point to go back to.
-import ./rules { Game, Move }
+import ./rules { Game, Move, after_move, is_legal }
 import ./search { Solver, Verdict }
 import ./win { Win }
+import ./winning
 
 pub type Hint =
   | play(Move)
@@ -21,9 +22,15 @@ pub fn Adviser.new(dealt: Win, take solver: Solver, budget: Int) -> Adviser {
 // `history` has the game before each move that led here, starting with the deal.
 pub fn Adviser.hint(edit self, history: [Game], game: Game) -> Hint {
   require not game.is_won()
+  claim if result is :play(move) {
+    is_legal(game, move) and winning.can_be_won(after_move(game, move))
+  }
 
   match @judge(game) {
-    :won(win) => :play(win.moves[0])
+    :won(win) => {
+      proof winning.a_win_shows_it(after_move(game, win.moves[0]), win.moves[1..])
+      :play(win.moves[0])
+    }
     :dead_end => :lost(@moves_to_undo(history))
     :cut_short => :unsure(@moves_to_undo(history))
   }
