@@ -64,7 +64,6 @@ pub inline fn Buckets.has(self, key: u64) -> Bool {
   }
 
   if matches == 0 { return false }
-  prove bucket.highs[matches.trailing_zeros()] == high_half(key)
   if is_low_half_for(bucket.lows[matches.trailing_zeros()], key) { return true }
 
   // Another entry has the same high half. That's so rare that the usual path has no loop.
@@ -134,6 +133,7 @@ pub inline fn cheapest_slot(bucket: Bucket) -> Int {
   // Each slot's number rides below its work, so one minimum finds it without a branch.
   var least = u32.max_value()
   for slot in 0..bucket_entries {
+    // It's the least so far, and its low bits name the slot that it came from.
     invariant every k in 0..slot { least <= 8 * work_of(entry_at(bucket, k)) + k }
     invariant if slot == 0 {
       least == u32.max_value()

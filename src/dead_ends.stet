@@ -141,8 +141,6 @@ fn DeadEnds.empty_queue(edit self) {
   claim every place in 0..queue_size { @homes[place] == nowhere }
 
   for turn in 0..queue_size {
-    invariant identical(self, DeadEnds { ..old self, buckets: @buckets, tags: @tags })
-    invariant @size() == (old self).size()
     invariant every home in 0..@size() {
       @buckets.buckets[home] == (old self).after_turns(home, turn)
     }

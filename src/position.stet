@@ -50,7 +50,6 @@ pub fn Position.of(game: Game) -> Position {
         == piles_key(game) ^ columns_key(game, index) ^ column_key(index, column[..depth])
 
       proof {
-        card_is_added(index, column, depth)
         xors_regroup(
           piles_key(game) ^ columns_key(game, index),
           column_key(index, column[..depth]),
@@ -61,7 +60,6 @@ pub fn Position.of(game: Game) -> Position {
       key ^= spot_key(column_spot(index, depth), card.rank)
     }
 
-    prove column[..column.size] == column
     proof xors_regroup(piles_key(game), columns_key(game, index), column_key(index, column))
 
     if not column.is_empty() { free |= bit(column_spot(index, column.size - 1)) }
@@ -78,7 +76,6 @@ pub fn Position.of(game: Game) -> Position {
 pub inline fn Position.is_won(self) -> Bool {
   claim result == rules.is_cleared(@game)
 
-  proof none_is_free(@free, @game)
   @free == 0
 }
 
@@ -132,8 +129,6 @@ pub fn Layout.of(game: Game) -> Layout {
 
   var layout = Layout {}
   for index, column in game.columns {
-    invariant layout.is_made_up_to(game, index * rules.column_height)
-
     for depth, card in column {
       invariant layout.is_made_up_to(game, index * rules.column_height + depth)
 
@@ -191,7 +186,6 @@ fn mark(edit spots: ByRank<u64>, pile: Rank, spot: Spot) {
     }
   }
 
-  proof set_bit_if(spots[pile], spot, true)
   spots[pile] |= bit(spot)
 }
 

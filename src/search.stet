@@ -162,7 +162,6 @@ inline fn Solver.try_steps(edit self, position: Position, kind: Kind) -> Outcome
   }
 
   for step in @layout.steps(position, kind) {
-    invariant @layout == old @layout and not @is_fresh and @line_size == 0 and _rest.kind == kind
     invariant every from in 0..64 {
       if _rest.has(from) { is_step(position.game, Step { kind, from }) }
     }
@@ -190,10 +189,8 @@ inline fn Solver.add_to_line(edit self, step: Step, _game: ProofOnly<Game>) {
   claim @has_line_for(_game)
   claim identical(self, Solver { ..old self, line: @line, line_size: @line_size })
 
-  proof winning.moves_run_out(_game, step.move())
   @line[@line_size] = step
   @line_size += 1
-  prove @line[..@line_size - 1] == (old @line)[..old @line_size]
 }
 
 inline fn Solver.recalls(edit self, key: u64, _game: ProofOnly<Game>) -> Bool {

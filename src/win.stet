@@ -17,6 +17,7 @@ pub fn is_winning(game: Game, moves: [Move]) -> Bool {
 
   var replayed = game
   for at, move in moves {
+    // What's left to replay decides the whole.
     invariant wins(replayed, moves[at..]) == wins(game, moves)
 
     replayed.play(move) catch _ { return false }

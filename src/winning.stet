@@ -17,11 +17,6 @@ pub spec fn most_moves(game: Game) -> Int {
   2 * game.columns.sum(column => column.size) + Int(game.boat is not none)
 }
 
-pub proof fn moves_run_out(game: Game, move: Move) {
-  require is_legal(game, move)
-  claim most_moves(after_move(game, move)) < most_moves(game) <= 101
-}
-
 // A move to the boat has to free a card which a pile would take at once.
 pub spec fn is_worth_trying(game: Game, move: Move) -> Bool {
   later = after_move(game, move)
@@ -31,13 +26,13 @@ pub spec fn is_worth_trying(game: Game, move: Move) -> Bool {
       or is_legal(later, Move { from: move.from, to: :ebb }))
 }
 
+// Moves that pass the replay show that their game can be won.
 pub proof fn a_win_shows_it(game: Game, moves: [Move]) {
   require wins(game, moves)
   decreases moves.size
   claim can_be_won(game)
 
   if not moves.is_empty() { a_win_shows_it(after_move(game, moves[0]), moves[1..]) }
-  unfold can_be_won(game)
 }
 
 // Leaving out the other moves to the boat loses no win.
@@ -54,8 +49,6 @@ pub proof fn no_win_is_lost(game: Game) {
   } by {
     if not is_worth_trying(game, move) { idle_stow_loses(game, move) }
   }
-
-  unfold can_be_won(game)
 }
 
 proof fn idle_stow_loses(game: Game, stow: Move) {
@@ -74,15 +67,13 @@ proof fn idle_stow_loses(game: Game, stow: Move) {
       // The card could have gone straight to that pile.
       straight = Move { from: stow.from, to: next.to }
       prove is_worth_trying(game, straight)
-      prove after_move(game, straight) == after_move(stowed, next)
+        and after_move(game, straight) == after_move(stowed, next)
     } else {
       // The other column's card could have gone first.
       first = after_move(game, next)
-      prove next.from != stow.from and is_worth_trying(game, next)
-      prove is_legal(first, stow) and after_move(first, stow) == after_move(stowed, next)
-      unfold can_be_won(first)
+      prove is_worth_trying(game, next)
+        and is_legal(first, stow)
+        and after_move(first, stow) == after_move(stowed, next)
     }
   }
-
-  unfold can_be_won(stowed)
 }

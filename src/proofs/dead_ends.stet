@@ -4,19 +4,11 @@ part of dead_ends
 proof fn tags_follow(tags: u64, bucket: Bucket, key: u64, work: Work, slot: Slot) {
   require are_tags_of(tags, bucket), slot == buckets.cheapest_slot(bucket)
   claim are_tags_of(with_byte(tags, slot, tag_of(key)), buckets.after_recording(bucket, key, work))
-
-  prove buckets.entry_for(key, work) >> 56 == key >> 56
 }
 
 proof fn tag_is_found(tags: u64, bucket: Bucket, key: u64) {
   require are_tags_of(tags, bucket)
   claim if buckets.holds(bucket, key) { has_byte(tags, tag_of(key)) }
-
-  prove every slot in 0..8 {
-    if buckets.is_entry_for(buckets.entry_at(bucket, slot), key) {
-      byte_at(tags, slot) == tag_of(key)
-    }
-  }
 }
 
 proof fn none_waiting(dead_ends: DeadEnds, home: Int) {

@@ -3,14 +3,6 @@ part of position
 
 proof fn xors_regroup(a: u64, b: u64, c: u64) { claim (a ^ b) ^ c == a ^ (b ^ c) by bits }
 
-proof fn card_is_added(index: rules.ColumnIndex, column: [Card], depth: Int) {
-  require 0 <= depth < column.size <= rules.column_height
-  claim column_key(index, column[..depth + 1])
-    == column_key(index, column[..depth]) ^ number(index, depth, column[depth].rank)
-  claim spot_key(column_spot(index, depth), column[depth].rank)
-    == number(index, depth, column[depth].rank)
-}
-
 spec fn Layout.is_made_up_to(self, game: Game, end: Int) -> Bool {
   every spot in 0..64 {
     @has_at(spot, if spot < end { lying_at(game, spot) } else { none })
@@ -49,24 +41,11 @@ proof fn both_have_bit(a: u64, b: u64, spot: Spot) {
   claim has_bit(a & b, spot) == (has_bit(a, spot) and has_bit(b, spot)) by bits
 }
 
-proof fn none_is_free(free: u64, game: Game) {
-  require are_free_spots(free, game)
-  claim (free == 0) == rules.is_cleared(game)
-
-  prove free == 0 or has_bit(free, free.trailing_zeros()) by bits
-  prove every index, column in game.columns {
-    column.is_empty() or has_bit(free, column_spot(index, column.size - 1))
-  }
-
-  prove if game.boat is some(card) { has_bit(free, boat_spot(card.rank)) }
-}
-
 proof fn boat_is_empty(free: u64, game: Game) {
   require are_free_spots(free, game)
   claim (free < bit(first_boat_spot)) == (game.boat is none)
 
   prove (free < bit(first_boat_spot)) == every spot in 50..64 { not has_bit(free, spot) } by bits
-  prove if game.boat is some(card) { has_bit(free, boat_spot(card.rank)) }
 }
 
 proof fn free_card_is_known(layout: Layout, game: Game, spot: Spot) {
@@ -109,7 +88,6 @@ proof fn free_spots_follow(layout: Layout, position: Position, step: Step) {
 
   claim are_free_spots(position.free ^ freed, after_move(position.game, step.move()))
 
-  step_moves_its_card(position.game, step)
   free_card_is_known(layout, position.game, step.from)
 }
 
@@ -130,7 +108,6 @@ proof fn one_card_less(game: Game, later: Game, index: rules.ColumnIndex, card: 
   one_card_less(game, later, index, card, count - 1)
   left = later.columns[index]
   lifted = number(index, left.size, card.rank)
-  prove game.columns[index][..left.size] == left
   prove column_key(index, game.columns[index]) == column_key(index, left) ^ lifted
   xor_moves_out(
     columns_key(game, count - 1),
