@@ -193,15 +193,19 @@ inline fn Solver.add_to_line(edit self, step: Step, _game: ProofOnly<Game>) {
   @line_size += 1
 }
 
+// Looks a game up by its key. The game itself is only for proofs.
 inline fn Solver.recalls(edit self, key: u64, _game: ProofOnly<Game>) -> Bool {
   proved require not @is_fresh and key == key_from_scratch(_game)
+  claim result == (old @dead_ends).holds(key) and @dead_ends.has_same_buckets(old @dead_ends)
   claim identical(self, Solver { ..old self, dead_ends: @dead_ends })
 
   @dead_ends.has(key)
 }
 
+// Records a dead end that took that many positions to establish.
 inline fn Solver.remember(edit self, position: Position, examined: Int) {
   proved require not @is_fresh and examined >= 1
+  claim @dead_ends.holds(position.key)
   claim identical(self, Solver { ..old self, dead_ends: @dead_ends })
   claim before DeadEnds.record(_, key, work) {
     key == key_from_scratch(position.game) and work == min(examined, 16_777_215)
