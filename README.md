@@ -39,28 +39,36 @@ Most of a search's time is spent waiting for memory. So a byte of each entry's k
 | In src/ | What it has |
 |-|-|
 | cards, rules, win | The plain rules, and the replay that a solution has to pass |
+| winning | For proofs only: what it means that a game can be won, and which moves are worth trying |
 | position, search | The packed position and its key, and the search |
 | buckets, dead_ends | The table, and the tags and the queue in front of it |
 | dealer, hints | The two users of the search |
 | notation, view, session, main | What's typed and shown |
+| proofs/ | Lemmas, which you can skip |
 
 ## How sure it is
 
-**Proved**
+**Proved,** about the code that runs
 - The game takes every legal move and no other. A move shifts just that card, and a refused one changes nothing.
+- Every offered deal can be won: on its seed's shuffle, each of its moves is legal in its turn, and they leave no card. The program replays each line that the search finds, and it's proved both that the replay is right and that the line passes. So a key collision can't make a false win.
+- A hinted move is legal, and leaves a game that can be won.
+- The running key always equals the one computed from scratch, and so does each key that the search looks up or records.
+- A lookup finds just the keys in its bucket, going by their top 40 bits. A key is found once it has been recorded, until its entry is given up or the table is cleared. Recording it adds no other key, except those that collide with it.
+- Recording a dead end replaces just one entry, and none in that bucket took less work.
+- The tags and the queue never change an answer: it's the one that the buckets would give with nothing waiting.
+- Clearing the table forgets everything, and the dealer starts each shuffle's search with an empty table.
 - A search that reaches a position that it has no budget for ends as cut short, and records no dead end from then on. Its count of positions never passes the budget.
-- Storing a dead end in the buckets leaves an entry with its key and its work, and doesn't change how many buckets there are.
-- The search allocates nothing as it explores.
+- Leaving out some moves to the boat loses no win. A position that a search reports or records as a dead end can't be won, unless one of that search's lookups found a position that can be.
+- The search allocates nothing as it explores, and its line never outgrows its array.
 
-**Checked on every call**
-- An offered deal's moves are replayed on its seed's shuffle, under the plain rules, and have to win. It's proved that no deal is made without that check. So a key collision can lose a win, but can't make a false one. The replay's own loop is only tested.
+**Where the proofs stop**
+- They're about calls that return. They don't show that the dealer ever finds a deal, or that nothing panics.
+- Collisions aren't ruled out. One can lose a win, so "every line is a dead end" and a hint's "no win from here" may, very rarely, be wrong. That nothing but a collision can mislead a lookup follows from the claims on the table, but isn't one claim.
+- The proofs take the shuffle and the Zobrist numbers as they are, and say nothing of how random they are.
 
 **Only tested**
-- That the running key equals the one computed from scratch.
-- That a lookup finds just the keys in its bucket, and that recording a dead end replaces one entry at most, and none in that bucket took less work.
-- That the tags and the queue give the answers that the buckets alone would.
-- That the search gives the same verdicts, moves and counts as a plain version with a plain table.
-- That the packed position follows the rules, and that the search finds a win whenever there is one, against a plain search on small games. So are the counts of positions and of work, and that what's left in the table after a cut is truly lost.
-- The shuffle, that a seed repeats its deal, the hints, and all that's typed and shown.
-
-The speed, the peak memory and that the buckets start on cache lines were measured by hand.
+- That the same seed and budget give the same deal, beyond the empty table that each search starts with.
+- That the search gives the same verdicts, moves and counts as a plain version with a plain table. That covers the order of its moves, and that a dead end's work is the number of positions examined for it. There's also a test with a line of 70 moves, the longest that the search needs, and one whose work passes the cap.
+- That the built program's peak memory is under 16 MiB, and within 3 MiB at a budget of 40 million of what it is at one million, and that each bucket fills one cache line. test/memory.py looks at both through Linux's /proc.
+- That ten million positions take at most ten seconds. The speed given above was measured by hand.
+- The shuffle, how far back a hint says to go, and all that's typed and shown.
