@@ -20,5 +20,6 @@
 - A line may hold several moves. It stops at the first that can't be played, and keeps those before it.
 - A hint gives a move from a win that has passed the replay. If it finds none, it says how many moves to undo to reach one, and whether the budget ran out. Dead ends are kept between hints.
 - `solution` shows the win from the deal, wherever the player has got to.
+- `quit` says how to see the solution, and names the budget too if it isn't the default.
 - The program exits with 0 at a win, at `quit` or at the end of its input, with 1 if it can't read its input, and with 2 for a bad command line. Nothing is saved.
 - Cards are colored only on a terminal, and not if NO_COLOR is set or TERM is dumb.

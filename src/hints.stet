@@ -11,7 +11,8 @@ pub type Hint =
   | unsure(Int)
 
 // The solver keeps its dead ends from one hint to the next, so asking again searches further.
-pub type Adviser { solver: Solver, budget: Int, dealt: Win, latest: Win } where budget >= 0
+pub type Adviser { solver: Solver, pub readonly budget: Int, dealt: Win, latest: Win }
+  where budget >= 0
 
 pub fn Adviser.new(dealt: Win, take solver: Solver, budget: Int) -> Adviser {
   require budget >= 0

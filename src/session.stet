@@ -1,4 +1,5 @@
 // One player's game: it takes each line that's typed, and returns what to print.
+import ./dealer
 import ./hints { Adviser }
 import ./notation { TypedMove }
 import ./rules { Game, Move, Refusal, Target }
@@ -52,7 +53,7 @@ pub fn Session.respond(edit self, line: Str) -> Text {
     ["undo" | "u", count] => @undo(count)
     ["quit" | "q"] => {
       @has_quit = true
-      "This deal could have been won. Add --solution to its number to see how."
+      farewell(@adviser.budget)
     }
     words => @play_all(words)
   }
@@ -71,6 +72,12 @@ fn Session.status(self) -> Text {
   } else {
     "{left}."
   }
+}
+
+// A deal's number isn't enough to get it again, since another budget may pass it over.
+fn farewell(budget: Int) -> Text {
+  option = if budget == dealer.default_budget { "" } else { "--budget {budget} " }
+  "This deal could have been won. Add {option}--solution to its number to see how."
 }
 
 fn Session.hint(edit self) -> Text {
