@@ -59,6 +59,18 @@ test "the game ends at quit or at the end of the input" with scenarios {
   })
 }
 
+test "a hint says so if its budget ran out as it looked for the move that lost" with scenarios {
+  with_tool(() => {
+    input = "10e 2b 8f\nhint\n"
+    expect run_command("6", input: input).stdout.lines().last()
+      == "The search finds no win from here. After undo 1, there is one."
+    expect run_command("6 --budget 10000", input: input).stdout.lines().last_items(2) == [
+      "The search finds no win from here. After undo 3, there is one.",
+      "Fewer may do, but it ran out of budget. Ask again to go on.",
+    ]
+  })
+}
+
 test "on a terminal, it prompts and answers each line as it comes" with scenarios {
   with_tool(() => {
     game = start_command("6", has_terminal: true)
