@@ -1,6 +1,6 @@
 // Finds a winning move for the player, or else a point to go back to.
 import ./rules { Game, Move, after_move, is_legal }
-import ./search { Solver, Verdict }
+import ./search { Solver, Verdict, was_misled }
 import ./win { Win }
 import ./winning
 
@@ -25,6 +25,11 @@ pub fn Adviser.hint(edit self, history: [Game], game: Game) -> Hint {
   require not game.is_won()
   claim if result is :play(move) {
     is_legal(game, move) and winning.can_be_won(after_move(game, move))
+  }
+
+  // Undoing one move fewer wouldn't be enough.
+  claim if result is :lost(back) {
+    was_misled() or not winning.can_be_won(history.get(history.size - back + 1) else game)
   }
 
   match @judge(game) {
@@ -52,6 +57,7 @@ fn Adviser.moves_to_undo(edit self, history: [Game]) -> Int {
 // the budget or by a collision.
 fn Adviser.judge(edit self, game: Game) -> Verdict {
   claim if result is :won(win) { win.game == game }
+  claim if result is :dead_end { was_misled() or not winning.can_be_won(game) }
 
   if (@latest.resumed_at(game) else @dealt.resumed_at(game)) is some(win) { return :won(win) }
   verdict = @solver.solve(game, @budget)

@@ -215,6 +215,6 @@ inline fn Solver.remember(edit self, position: Position, examined: Int) {
 }
 
 // The table said that a game was a dead end, though it can be won. That takes a key collision.
-spec fn was_misled() -> Bool {
+pub spec fn was_misled() -> Bool {
   any Solver.recalls(_, _, game) returned true { winning.can_be_won(game) }
 }
