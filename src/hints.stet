@@ -8,7 +8,8 @@ pub type Hint =
   | play(Move)
   // Each of these holds how many moves to undo to reach a game that can be won.
   | lost(Int)
-  | unsure(Int)
+  | lost_within(Int)  // The budget ran out on an earlier game, so fewer may do.
+  | unsure(Int)       // It ran out on this one.
 
 // The solver keeps its dead ends from one hint to the next, so asking again searches further.
 pub type Adviser { solver: Solver, pub readonly budget: Int, dealt: Win, latest: Win }
@@ -37,20 +38,36 @@ pub fn Adviser.hint(edit self, history: [Game], game: Game) -> Hint {
       proof winning.a_win_shows_it(after_move(game, win.moves[0]), win.moves[1..])
       :play(win.moves[0])
     }
-    :dead_end => :lost(@moves_to_undo(history))
-    :cut_short => :unsure(@moves_to_undo(history))
+    :dead_end => {
+      way = @way_back(history)
+      if way.is_shortest { :lost(way.moves) } else { :lost_within(way.moves) }
+    }
+    :cut_short => :unsure(@way_back(history).moves)
   }
 }
 
+// It's known to be the shortest only if the next game in the history, if any, is a dead end.
+data WayBack { moves: Int, is_shortest: Bool }
+
 // A game that's lost stays lost, so a few searches can bisect the history.
-fn Adviser.moves_to_undo(edit self, history: [Game]) -> Int {
-  var winnable = 0, beyond = history.size
+fn Adviser.way_back(edit self, history: [Game]) -> WayBack {
+  var winnable = 0, beyond = history.size, is_shortest = true
   while beyond - winnable > 1 {
+    invariant if is_shortest and history.get(beyond) is some(next) {
+      was_misled() or not winning.can_be_won(next)
+    }
+
     middle = (winnable + beyond) / 2
-    if @judge(history[middle]) is :won(_) { winnable = middle } else { beyond = middle }
+    verdict = @judge(history[middle])
+    if verdict is :won(_) {
+      winnable = middle
+    } else {
+      beyond = middle
+      is_shortest = verdict is :dead_end
+    }
   }
 
-  history.size - winnable
+  WayBack { moves: history.size - winnable, is_shortest }
 }
 
 // A win that's already known comes first, so a player who follows the hints is never let down by

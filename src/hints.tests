@@ -31,7 +31,7 @@ test "a hint keeps the win, or names the very move that lost it" (seed: u64) {
       expect can_be_won(history[history.size - back], edit known)
       expect not can_be_won(history.get(history.size - back + 1) else game, edit known)
     }
-    :unsure(_) => panic("the budget was large enough")
+    :lost_within(_) | :unsure(_) => panic("the budget was large enough")
   })
 }
 
@@ -39,8 +39,8 @@ test "with too small a budget, what a hint says is still true" (seed: u64) {
   var known = Map<Game, Bool>()
   wander(seed, each(0, 5, 20), (hint, history, game) => {
     if hint is :play(move) { expect can_be_won(played(game, [move]), edit known) }
-    if hint is :lost(_) { expect not can_be_won(game, edit known) }
-    if hint is :lost(back) | :unsure(back) {
+    if hint is :lost(_) | :lost_within(_) { expect not can_be_won(game, edit known) }
+    if hint is :lost(back) | :lost_within(back) | :unsure(back) {
       expect can_be_won(history[history.size - back], edit known)
     }
   })

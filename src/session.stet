@@ -84,9 +84,15 @@ fn Session.hint(edit self) -> Text {
   if @game.is_won() { return @status() }
   match @adviser.hint(@history, @game) {
     :play(move) => "Play {notation.text(move)}, {notation.described(@game, move)}."
-    :lost(back) => "The search finds no win from here. After undo {back}, there is one."
+    :lost(back) => no_win(back)
+    :lost_within(back) =>
+      "{no_win(back)}\nFewer may do, but it ran out of budget. Ask again to go on."
     :unsure(back) => "The search ran out of budget. Ask again to go on, or undo {back} to be sure."
   }
+}
+
+fn no_win(back: Int) -> Text {
+  "The search finds no win from here. After undo {back}, there is one."
 }
 
 fn Session.undo(edit self, count_text: Str) -> Text {
