@@ -71,6 +71,15 @@ test "a hint says so if its budget ran out as it looked for the move that lost" 
   })
 }
 
+test "a hint doesn't undo the moves before one that it has just advised" with scenarios {
+  with_tool(() => {
+    run = run_command("180 --budget 10000", input: "7f 4b be 8b 5e be 1b\nh\nh\nh\n2e 5e\nh\n")
+    expect run.stdout.contains("Play 2e, 9♠ to the ebb.")
+    expect run.stdout.lines().last()
+      == "The search ran out of budget. Ask again to go on, or undo 1 to be sure."
+  })
+}
+
 test "on a terminal, it prompts and answers each line as it comes" with scenarios {
   with_tool(() => {
     game = start_command("6", has_terminal: true)
