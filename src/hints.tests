@@ -46,6 +46,25 @@ test "with too small a budget, what a hint says is still true" (seed: u64) {
   })
 }
 
+// Each hint has its own budget here, since a real game's positions differ widely in their cost.
+test "as play goes on, no hint goes back past a game that an earlier one vouched for" (seed: u64) {
+  dealt = small_win(seed)
+  var adviser = Adviser.new(dealt, Solver.new(12), 0), generator = random.new(seed)
+  var history = List<Game>(), game = dealt.game, safe_moves = 0
+  while generator.choice(game.legal_moves()) is some(move) {
+    adviser.budget = [0, 5, 1_000_000][generator.below(3)]
+    kept_moves = match adviser.hint(history, game) {
+      :play(advised) => history.size + Int(move == advised)
+      :lost(back) | :lost_within(back) | :unsure(back) => history.size - back
+    }
+
+    expect kept_moves >= safe_moves
+    safe_moves = kept_moves
+    history.push(game)
+    game = played(game, [move])
+  }
+}
+
 test "following the hints wins, with no budget left for them" (seed: u64) {
   dealt = small_win(seed)
   var adviser = Adviser.new(dealt, Solver.new(12), 1_000_000)
