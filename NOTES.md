@@ -18,7 +18,8 @@
 - A seed is from 0 to 2^64 - 1, and the last is followed by 0. With none given, the first is random and below a million.
 - A move may leave out its target if just one pile takes the card. The boat is never chosen that way.
 - A line may hold several moves. It stops at the first that can't be played, and keeps those before it.
-- A hint gives a move from a win that has passed the replay. If it finds none, it says how many moves to undo to reach one, and whether the budget ran out, either on this position or on an earlier one that might need fewer. Dead ends are kept between hints.
+- A hint gives a move from a win that has passed the replay. If it finds none, it says how many moves to undo to reach one, and whether the budget ran out, either on this position or on an earlier one that might need fewer.
+- Hints keep their dead ends, the deal's win and the latest win that they found. They never send the player back past a position that either win goes through.
 - `solution` shows the win from the deal, wherever the player has got to.
 - `quit` says how to see the solution, and names the budget too if it isn't the default.
 - The program exits with 0 at a win, at `quit` or at the end of its input, with 1 if it can't read its input, and with 2 for a bad command line. Nothing is saved.

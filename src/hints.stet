@@ -51,7 +51,10 @@ data WayBack { moves: Int, is_shortest: Bool }
 
 // A game that's lost stays lost, so a few searches can bisect the history.
 fn Adviser.way_back(edit self, history: [Game]) -> WayBack {
-  var winnable = 0, beyond = history.size, is_shortest = true
+  // Before the last known win, a search that was cut short would send the player back for nothing.
+  var winnable = history.find_last_where(game => @known_win(game) is not none)
+    else panic("the history starts with the deal")
+  var beyond = history.size, is_shortest = true
   while beyond - winnable > 1 {
     invariant if is_shortest and history.get(beyond) is some(next) {
       was_misled() or not winning.can_be_won(next)
@@ -76,8 +79,12 @@ fn Adviser.judge(edit self, game: Game) -> Verdict {
   claim if result is :won(win) { win.game == game }
   claim if result is :dead_end { was_misled() or not winning.can_be_won(game) }
 
-  if (@latest.resumed_at(game) else @dealt.resumed_at(game)) is some(win) { return :won(win) }
+  if @known_win(game) is some(win) { return :won(win) }
   verdict = @solver.solve(game, @budget)
   if verdict is :won(win) { @latest = win }
   verdict
+}
+
+fn Adviser.known_win(self, game: Game) -> Win? {
+  @latest.resumed_at(game) else @dealt.resumed_at(game)
 }
