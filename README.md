@@ -52,6 +52,7 @@ Most of a search's time is spent waiting for memory. So a byte of each entry's k
 - The game takes every legal move and no other. A move shifts just that card, and a refused one changes nothing.
 - Every offered deal can be won: on its seed's shuffle, each of its moves is legal in its turn, and they leave no card. The program replays each line that the search finds, and it's proved both that the replay is right and that the line passes. So a key collision can't make a false win.
 - A hinted move is legal, and leaves a game that can be won.
+- A hint asks you to undo no more moves than you have to, unless it reports that its budget ran out, or a lookup misled it.
 - The running key always equals the one computed from scratch, and so does each key that the search looks up or records.
 - A lookup finds just the keys in its bucket, going by their top 40 bits. A key is found once it has been recorded, until its entry is given up or the table is cleared. Recording it adds no other key, except those that collide with it.
 - Recording a dead end replaces just one entry, and none in that bucket took less work.
@@ -63,12 +64,14 @@ Most of a search's time is spent waiting for memory. So a byte of each entry's k
 
 **Where the proofs stop**
 - They're about calls that return. They don't show that the dealer ever finds a deal, or that nothing panics.
-- Collisions aren't ruled out. One can lose a win, so "every line is a dead end" and a hint's "no win from here" may, very rarely, be wrong. That nothing but a collision can mislead a lookup follows from the claims on the table, but isn't one claim.
+- Collisions aren't ruled out. One can lose a win, so very rarely "every line is a dead end" or "no win from here" may be wrong, or a hint may send you too far back. That nothing but a collision can mislead a lookup follows from the claims on the table, but isn't one claim.
 - The proofs take the shuffle and the Zobrist numbers as they are, and say nothing of how random they are.
 
 **Only tested**
 - That the same seed and budget give the same deal, beyond the empty table that each search starts with.
+- That the dealer offers the first shuffle that the search wins, and gives the right reason for each that it passes over.
 - That the search gives the same verdicts, moves and counts as a plain version with a plain table. That covers the order of its moves, and that a dead end's work is the number of positions examined for it. There's also a test with a line of 70 moves, the longest that the search needs, and one whose work passes the cap.
-- That the built program's peak memory is under 16 MiB, and within 3 MiB at a budget of 40 million of what it is at one million, and that each bucket fills one cache line. test/memory.py looks at both through Linux's /proc.
+- That the built program's peak memory is under 16 MiB, and within 3 MiB at a budget of 40 million of what it is at one million, and that each bucket fills one cache line. test/memory.py looks at both through Linux's /proc, before the first move, so it doesn't cover hints.
 - That ten million positions take at most ten seconds. The speed given above was measured by hand.
-- The shuffle, how far back a hint says to go, and all that's typed and shown.
+- That a hint gives a move when the search finds one, and that undoing as many moves as it says is enough.
+- The shuffle, and all that's typed and shown, including the printed solution and the words of a hint.
