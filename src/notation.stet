@@ -6,7 +6,7 @@ import ./win { Win }
 pub fn text(move: Move) -> Text {
   from = match move.from {
     :column(index) => "{index + 1}"
-    :boat => "b"
+    :seat(_) => "b"
   }
 
   "{from}{move.to.name[..1]}"
@@ -45,7 +45,7 @@ pub fn parse(word: Str) -> TypedMove? {
 }
 
 fn parse_source(word: Str) -> Source? {
-  if word == "b" { return :boat }
+  if word == "b" { return :seat(0) }
   number = try word.parse_digits(10)
   if 1 <= number <= rules.column_count { :column(Int(number) - 1) } else { none }
 }

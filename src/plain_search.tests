@@ -79,7 +79,7 @@ fn number(place: Int, cards_under: Int, card: cards.Card) -> u64 {
 
 pub fn plain_key(game: Game) -> u64 {
   var key = number(11, 0, game.flood) ^ number(12, 0, game.ebb)
-  if game.boat is some(card) { key ^= number(10, 0, card) }
+  if game.boat[0] is some(card) { key ^= number(10, 0, card) }
   for place, column in game.columns {
     for cards_under, card in column { key ^= number(place, cards_under, card) }
   }

@@ -36,6 +36,7 @@ pub type Position {
   claim are_free_spots(@free, @game) and @flood == @game.flood.rank and @ebb == @game.ebb.rank
 
 pub fn Position.of(game: Game) -> Position {
+  require game.boat.size == 1
   claim result.game == game
 
   var key = pile_key(flood, game.flood.rank) ^ pile_key(ebb, game.ebb.rank), free: u64 = 0
@@ -65,7 +66,7 @@ pub fn Position.of(game: Game) -> Position {
     if not column.is_empty() { free |= bit(column_spot(index, column.size - 1)) }
   }
 
-  if game.boat is some(card) {
+  if game.boat[0] is some(card) {
     key ^= spot_key(boat_spot(card.rank), card.rank)
     free |= bit(boat_spot(card.rank))
   }
@@ -93,7 +94,7 @@ pub data Step { kind: Kind, from: Spot }
 
 pub fn Step.move(self) -> Move {
   Move {
-    from: if @from >= first_boat_spot { :boat } else { :column(@from / rules.column_height) },
+    from: if @from >= first_boat_spot { :seat(0) } else { :column(@from / rules.column_height) },
     to: @kind.to,
   }
 }
@@ -351,7 +352,7 @@ spec fn piles_key(game: Game) -> u64 {
 }
 
 spec fn boat_key(game: Game) -> u64 {
-  if game.boat is some(card) { number(boat, 0, card.rank) } else { 0 }
+  if game.boat[0] is some(card) { number(boat, 0, card.rank) } else { 0 }
 }
 
 // Of the first `count` columns.
@@ -375,7 +376,7 @@ spec fn are_free_spots(spots: u64, game: Game) -> Bool {
 
 spec fn is_free(game: Game, spot: Spot) -> Bool {
   if spot >= first_boat_spot {
-    return game.boat is some(card) and spot == boat_spot(card.rank)
+    return game.boat[0] is some(card) and spot == boat_spot(card.rank)
   }
 
   game.columns[spot / rules.column_height].size == spot % rules.column_height + 1
@@ -416,7 +417,7 @@ pub spec fn is_step(game: Game, step: Step) -> Bool {
     :fall => rank == below
     :level_flood => rank == game.flood.rank
     :level_ebb => rank == game.ebb.rank
-    :stow => game.boat is none
+    :stow => game.boat[0] is none
       and rank_under is some(under)
       and [game.flood.rank, above, game.ebb.rank, below].has(under)
   }
@@ -432,7 +433,7 @@ pub spec fn step_for(game: Game, move: Move) -> Step {
   rank = rules.moved_card(game, move)?.rank else never
   from = match move.from {
     :column(index) => column_spot(index, game.columns[index].size - 1)
-    :boat => boat_spot(rank)
+    :seat(_) => boat_spot(rank)
   }
 
   kind: Kind = match move.to {

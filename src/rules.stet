@@ -1,36 +1,49 @@
 // The rules of Ebb and Flood, written plainly. They judge both the player and the solver.
 //
 // Fifty cards lie face up in ten columns, and the other two start the flood and the ebb. The last
-// card of a column, or the card in the boat, may go on the flood if it has the rank of the card
-// there or the one above, and on the ebb if it has that card's rank or the one below. An empty boat
-// takes the last card of any column. The game is won when the columns and the boat are empty.
+// card of a column, or any card in the boat, may go on the flood if it has the rank of the card
+// there or the one above, and on the ebb if it has that card's rank or the one below. The boat's
+// first empty seat takes the last card of any column. The game is won when the columns and the boat
+// are empty.
 import ./cards { Card, Rank }
 
 pub const column_count = 10
 pub const column_height = 5
+pub const max_seats = 4
 
 pub type ColumnIndex = Int where 0 <= it < column_count
 pub type Column = List<Card> where it.size <= column_height
-pub type Source = column(ColumnIndex) | boat
+pub type SeatCount = Int where 1 <= it <= max_seats
+pub type SeatIndex = Int where 0 <= it < max_seats
+pub type Boat = List<Card?> where 1 <= it.size <= max_seats
+pub type Source = column(ColumnIndex) | seat(SeatIndex)
 pub type Target = flood | ebb | boat
 pub data Move { from: Source, to: Target }
-pub type Refusal = no_card | wrong_rank | boat_is_full
+pub type Refusal = no_card | wrong_rank | boat_is_full | already_aboard
 
 // A card that's covered on the flood or the ebb is out of the game, so only the top ones are kept.
-pub data Game { columns: [Column; column_count], flood: Card, ebb: Card, boat: Card? }
+pub data Game { columns: [Column; column_count], flood: Card, ebb: Card, boat: Boat }
 
+// The dealer solves each shuffle with one seat.
 pub fn Game.shuffled(seed: u64) -> Game {
   pack = cards.shuffled_pack(seed)
-  var game = Game { columns: [[]; column_count], flood: pack[0], ebb: pack[1], boat: none }
+  var game = Game { columns: [[]; column_count], flood: pack[0], ebb: pack[1], boat: [none] }
   for at, card in pack[2..] { game.columns[at % column_count].push(card) }
   game
+}
+
+// Returns the same game, with empty seats added to its boat.
+pub fn Game.with_seats(self, seats: SeatCount) -> Game {
+  require seats >= @boat.size
+
+  Game { ..self, boat: @boat + List.filled(seats - @boat.size, none) }
 }
 
 // Returns the card that a move from there would take.
 pub fn Game.card_at(self, source: Source) -> Card? {
   match source {
     :column(index) => @columns[index].last()
-    :boat => @boat
+    :seat(seat) => try @boat.get(seat)
   }
 }
 
@@ -46,7 +59,8 @@ pub fn Game.refusal(self, move: Move) -> Refusal? {
   match move.to {
     :flood if not @flood_ranks().has(card.rank) => :wrong_rank
     :ebb if not @ebb_ranks().has(card.rank) => :wrong_rank
-    :boat if @boat is not none => :boat_is_full
+    :boat if move.from is :seat(_) => :already_aboard
+    :boat if not @boat.has(none) => :boat_is_full
     else => none
   }
 }
@@ -65,18 +79,20 @@ pub fn Game.play(edit self, move: Move) {
   if @refusal(move) is some(reason) { fail reason }
   taken = match move.from {
     :column(index) => @columns[index].pop()
-    :boat => @boat.take()
+    :seat(seat) => @boat[seat].take()
   }
 
   card = taken else panic("a legal move has a card")
   match move.to {
     :flood => @flood = card
     :ebb => @ebb = card
-    :boat => @boat = card
+    :boat => @boat[@boat.find(none) else panic("the boat has room")] = card
   }
 }
 
-pub fn Game.cards_left(self) -> Int { @columns.sum(column => column.size) + Int(@boat is not none) }
+pub fn Game.cards_aboard(self) -> Int { @boat.count(card => card is not none) }
+
+pub fn Game.cards_left(self) -> Int { @columns.sum(column => column.size) + @cards_aboard() }
 
 pub fn Game.is_won(self) -> Bool {
   claim result == is_cleared(self)
@@ -86,7 +102,8 @@ pub fn Game.is_won(self) -> Bool {
 
 pub fn Game.legal_moves(self) -> List<Move> {
   var moves = List<Move>()
-  for from in List.filled_by(column_count, index => Source.column(index)) + [Source.boat] {
+  columns = List.filled_by(column_count, index => Source.column(index))
+  for from in columns + List.filled_by(@boat.size, seat => Source.seat(seat)) {
     for to in Target.all {
       if @refusal(Move { from, to }) is none { moves.push(Move { from, to }) }
     }
@@ -97,8 +114,10 @@ pub fn Game.legal_moves(self) -> List<Move> {
 
 // The rules again, for the claims. They share no helper with the code above.
 pub spec fn moved_card(game: Game, move: Move) -> Card? {
-  :column(index) = move.from else return game.boat
-  game.columns[index].get(game.columns[index].size - 1)
+  match move.from {
+    :column(index) => game.columns[index].get(game.columns[index].size - 1)
+    :seat(seat) => if seat < game.boat.size { game.boat[seat] } else { none }
+  }
 }
 
 pub spec fn is_legal(game: Game, move: Move) -> Bool {
@@ -106,12 +125,14 @@ pub spec fn is_legal(game: Game, move: Move) -> Bool {
   match move.to {
     :flood => (card.rank - game.flood.rank).floor_mod(13) <= 1
     :ebb => (game.ebb.rank - card.rank).floor_mod(13) <= 1
-    :boat => game.boat is none
+    :boat => move.from is :column(_) and first_empty_seat(game) is not none
   }
 }
 
+pub spec fn first_empty_seat(game: Game) -> Int? { game.boat.find_where(card => card is none) }
+
 pub spec fn is_cleared(game: Game) -> Bool {
-  game.boat is none and every column in game.columns { column.is_empty() }
+  (every card in game.boat { card is none }) and every column in game.columns { column.is_empty() }
 }
 
 // Each move is legal in its turn, and they leave no card.
@@ -127,13 +148,13 @@ pub spec fn after_move(game: Game, move: Move) -> Game {
   var later = game
   match move.from {
     :column(index) => later.columns[index] = game.columns[index][..game.columns[index].size - 1]
-    :boat => later.boat = none
+    :seat(seat) => later.boat[seat] = none
   }
 
   match move.to {
     :flood => later.flood = card
     :ebb => later.ebb = card
-    :boat => later.boat = card
+    :boat => if first_empty_seat(game) is some(seat) { later.boat[seat] = card }
   }
 
   later
@@ -144,12 +165,15 @@ spec fn is_result_of(earlier: Game, move: Move, later: Game) -> Bool {
   card = moved_card(earlier, move) else return false
   later.flood == (if move.to == :flood { card } else { earlier.flood })
     and later.ebb == (if move.to == :ebb { card } else { earlier.ebb })
-    and (if move.to == :boat {
-      later.boat == card
-    } else if move.from == :boat {
-      later.boat is none
-    } else {
-      later.boat == earlier.boat
+    and later.boat.size == earlier.boat.size
+    and (every seat in 0..earlier.boat.size {
+      if move.to == :boat and first_empty_seat(earlier) == seat {
+        earlier.boat[seat] is none and later.boat[seat] == card
+      } else if move.from == :seat(seat) {
+        later.boat[seat] is none
+      } else {
+        later.boat[seat] == earlier.boat[seat]
+      }
     })
     and every index in 0..column_count {
       if move.from == :column(index) {

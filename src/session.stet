@@ -158,7 +158,7 @@ const no_card = "There's no card there."
 fn explained(game: Game, move: Move, refusal: Refusal) -> Text {
   match refusal {
     :no_card => no_card
-    :boat_is_full => "The boat is full."
+    :boat_is_full | :already_aboard => "The boat is full."
     :wrong_rank => {
       ranks = if move.to == :flood { game.flood_ranks() } else { game.ebb_ranks() }
       "The {move.to.name} takes only {view.either_rank(ranks)}."

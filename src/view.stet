@@ -7,7 +7,7 @@ pub type Style = plain | colored
 const cell_width = 6
 
 pub fn board(game: Game, style: Style) -> Text {
-  boat = if game.boat is some(card) { card_cell(card, style) } else { cell("·") }
+  boat = if game.boat[0] is some(card) { card_cell(card, style) } else { cell("·") }
   gap = cell("")
   var lines: List<Text> = [
     row([cell("Flood"), cell("↑"), gap, cell("Ebb"), cell("↓"), gap, cell("Boat")]),
@@ -17,7 +17,7 @@ pub fn board(game: Game, style: Style) -> Text {
       card_cell(game.ebb, style),
       wanted_ranks(game.ebb_ranks()),
       boat,
-      playable_mark(game, :boat, style),
+      playable_mark(game, :seat(0), style),
     ]),
     "",
     row(List.filled_by(rules.column_count, index => cell("{index + 1}"))),

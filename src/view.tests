@@ -2,7 +2,7 @@ import ./samples { game_of, spade }
 
 test "the board marks the cards that a pile would take" {
   var game = game_of(5, 7, ["K6", "", "T", "A25"])
-  game.boat = spade(7)
+  game.boat[0] = spade(7)
   expect board(game, :plain).lines() == [
     " Flood    ↑         Ebb     ↓        Boat",
     "   5♠  5 or 6        7♠  7 or 6        7♠     e",

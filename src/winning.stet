@@ -10,11 +10,11 @@ pub spec fn can_be_won(game: Game) -> Bool {
   is_cleared(game) or any move: Move { is_legal(game, move) and can_be_won(after_move(game, move)) }
 }
 
-// Each card in the columns moves at most twice, and the boat's once.
+// Each card in the columns moves at most twice, and each in the boat once.
 pub spec fn most_moves(game: Game) -> Int {
   claim result >= 0
 
-  2 * game.columns.sum(column => column.size) + Int(game.boat is not none)
+  2 * game.columns.sum(column => column.size) + game.boat.count(card => card is not none)
 }
 
 // A move to the boat has to free a card which a pile would take at once.
@@ -63,7 +63,7 @@ proof fn idle_stow_loses(game: Game, stow: Move) {
   prove every next: Move {
     if is_legal(stowed, next) { not can_be_won(after_move(stowed, next)) }
   } by {
-    if next.from == :boat {
+    if next.from is :seat(_) {
       // The card could have gone straight to that pile.
       straight = Move { from: stow.from, to: next.to }
       prove is_worth_trying(game, straight)

@@ -43,7 +43,7 @@ proof fn both_have_bit(a: u64, b: u64, spot: Spot) {
 
 proof fn boat_is_empty(free: u64, game: Game) {
   require are_free_spots(free, game)
-  claim (free < bit(first_boat_spot)) == (game.boat is none)
+  claim (free < bit(first_boat_spot)) == (game.boat[0] is none)
 
   prove (free < bit(first_boat_spot)) == every spot in 50..64 { not has_bit(free, spot) } by bits
 }
