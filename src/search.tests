@@ -137,8 +137,9 @@ test "work that passes its 24 bits is kept as the most that fits" {
   set_time_limit(120s)
   var solver = Solver.new(), game = Game.shuffled(227)
   for word in "4f 4f 7f 9f 5b 5e 5e 7e 7f be 8e 9b".words() {
-    typed = notation.parse(word) else panic("it's a move")
-    game.play(Move { from: typed.from, to: typed.to else panic("it has a target") })
+    typed = notation.parse(word, 1) else panic("it's a move")
+    from: rules.Source = if typed.from is :named(source) { source } else { :seat(0) }
+    game.play(Move { from, to: typed.to else panic("it has a target") })
   }
 
   expect solver.solve(game, plenty) == :dead_end and solver.examined > buckets.max_work

@@ -1,8 +1,8 @@
 // One player's game: it takes each line that's typed, and returns what to print.
 import ./dealer
 import ./hints { Adviser }
-import ./notation { TypedMove }
-import ./rules { Game, Move, Refusal, Target }
+import ./notation { TypedSource }
+import ./rules { Game, Move, Refusal, Source, Target }
 import ./search { Solver }
 import ./view { Style }
 import ./win { Win }
@@ -83,7 +83,7 @@ fn farewell(budget: Int) -> Text {
 fn Session.hint(edit self) -> Text {
   if @game.is_won() { return @status() }
   match @adviser.hint(@history, @game) {
-    :play(move) => "Play {notation.text(move)}, {notation.described(@game, move)}."
+    :play(move) => "Play {notation.text(@game, move)}, {notation.described(@game, move)}."
     :lost(back) => no_win(back)
     :lost_within(back) =>
       "{no_win(back)}\nFewer may do, but it ran out of budget. Ask again to go on."
@@ -126,9 +126,10 @@ fn Session.play_all(edit self, words: [Str]) -> Text {
 }
 
 fn Session.play(edit self, word: Str) {
-  typed = notation.parse(word)
+  typed = notation.parse(word, @game.boat.size)
     else fail Complaint { message: "That's not a move. Type ? for help." }
-  move = Move { from: typed.from, to: typed.to else only_pile(@game, typed) }
+  from = source_of(@game, typed.from)
+  move = Move { from, to: typed.to else only_pile(@game, from) }
   earlier = @game
   @game.play(move) catch refusal {
     fail Complaint { message: explained(earlier, move, refusal) }
@@ -137,17 +138,26 @@ fn Session.play(edit self, word: Str) {
   @history.push(earlier)
 }
 
+fn source_of(game: Game, typed: TypedSource) -> Source {
+  if typed is :named(source) { return source }
+  if game.cards_aboard() > 1 {
+    fail Complaint { message: "The boat holds several cards, so name a seat." }
+  }
+
+  :seat(game.boat.find_where(card => card is not none) else fail Complaint { message: no_card })
+}
+
 // The boat is never chosen for the player, since a slip of the finger would fill it.
-fn only_pile(game: Game, typed: TypedMove) -> Target {
-  card = game.card_at(typed.from) else fail Complaint { message: no_card }
-  to_flood = Move { from: typed.from, to: :flood }
-  to_ebb = Move { from: typed.from, to: :ebb }
+fn only_pile(game: Game, from: Source) -> Target {
+  card = game.card_at(from) else fail Complaint { message: no_card }
+  to_flood = Move { from, to: :flood }
+  to_ebb = Move { from, to: :ebb }
   match (game.refusal(to_flood), game.refusal(to_ebb)) {
     (none, some(_)) => :flood
     (some(_), none) => :ebb
     (some(_), some(_)) => fail Complaint { message: "Neither pile takes {card.name()}." }
     (none, none) => {
-      choices = "{notation.text(to_flood)} or {notation.text(to_ebb)}"
+      choices = "{notation.text(game, to_flood)} or {notation.text(game, to_ebb)}"
       fail Complaint { message: "Both piles take {card.name()}, so type {choices}." }
     }
   }
@@ -158,6 +168,7 @@ const no_card = "There's no card there."
 fn explained(game: Game, move: Move, refusal: Refusal) -> Text {
   match refusal {
     :no_card => no_card
+    :already_aboard if game.boat.size > 1 => "That card is already in the boat."
     :boat_is_full | :already_aboard => "The boat is full."
     :wrong_rank => {
       ranks = if move.to == :flood { game.flood_ranks() } else { game.ebb_ranks() }

@@ -1,8 +1,8 @@
-import ./samples { from_boat, from_column, game_of, played }
+import ./samples { from_boat, from_column, game_of, played, spade }
 
 // The 7 has to go in the boat.
-fn new_session() -> Session {
-  game = game_of(5, 12, ["67", "J"])
+fn new_session(seats: rules.SeatCount = 1) -> Session {
+  game = game_of(5, 12, ["67", "J"]).with_seats(seats)
   moves = [from_column(1, :boat), from_column(1, :flood), from_boat(:flood), from_column(2, :ebb)]
   Session.new(Win.of(game, moves) else panic("these win"), Solver.new(4), 1000, :plain)
 }
@@ -26,8 +26,55 @@ table Mistake     | line: Str | reply: Str {
 
 test "a mistake is explained, and changes nothing" {
   mistake = each(Mistake.all)
-  var session = new_session()
-  expect session.respond(mistake.line) == mistake.reply and session == new_session()
+  seats = each(1, 3)
+  var session = new_session(seats)
+  expect session.respond(mistake.line) == mistake.reply and session == new_session(seats)
+}
+
+const name_a_seat = "The boat holds several cards, so name a seat."
+const already_aboard = "That card is already in the boat."
+
+table BoatMistake | seats: Int | moves: Str | line: Str | reply: Str {
+  no_letters      | 1          | "1b"       | "wf"      | "That's not a move. Type ? for help."
+  one_seat_again  | 1          | "1b"       | "bb"      | "The boat is full."
+  lacks_seat      | 2          | "1b 1b"    | "y"       | "That's not a move. Type ? for help."
+  full            | 2          | "1b 1b"    | "2b"      | "The boat is full."
+  several         | 2          | "1b 1b"    | "bf"      | name_a_seat
+  several_alone   | 3          | "1b 1b"    | "b"       | name_a_seat
+  several_again   | 3          | "1b 1b"    | "bb"      | name_a_seat
+  again           | 2          | "1b"       | "bb"      | already_aboard
+  again_when_full | 2          | "1b 1b"    | "xb"      | already_aboard
+  none_again      | 2          | ""         | "bb"      | "There's no card there."
+  empty_seat      | 2          | "1b"       | "xb"      | "There's no card there."
+  wrong_rank      | 2          | "1b 1b"    | "xe"      | "The ebb takes only Q or J."
+  no_pile         | 2          | "1b 1b"    | "w"       | "Neither pile takes 7♠."
+}
+
+test "a mistake with the boat is explained, and changes nothing" {
+  mistake = each(BoatMistake.all)
+  var session = new_session(mistake.seats)
+  _ = session.respond(mistake.moves)
+  earlier = session
+  expect session.respond(mistake.line) == mistake.reply and session == earlier
+}
+
+test "b is the only card aboard, whichever seat it's in, and undo gives each its seat back" {
+  var session = new_session(3)
+  _ = session.respond("2b 1b 1b w y")
+  expect session.game.boat == [none, spade(7), none]
+  expect session.respond("b").contains("You won")
+  _ = session.respond("undo 2")
+  expect session.game.boat == [none, spade(7), spade(6)]
+}
+
+test "the choice of piles names a seat only if there are several cards aboard" {
+  game = game_of(5, 7, ["67"]).with_seats(2)
+  win = Win.of(game, [from_column(1, :ebb), from_column(1, :ebb)]) else panic("these win")
+  var session = Session.new(win, Solver.new(4), 1000, :plain)
+  _ = session.respond("1b 1b")
+  expect session.respond("x") == "Both piles take 6♠, so type xf or xe."
+  _ = session.respond("we")
+  expect session.respond("x") == "Both piles take 6♠, so type bf or be."
 }
 
 test "the player chooses when both piles take a card" {
@@ -67,13 +114,34 @@ test "a player with no moves is told so" {
     .ends_with("1 card left, and no moves. Try hint, undo or restart.")
 }
 
+test "a player has no moves only if no seat can take a card or play one" {
+  var session = new_session(2)
+  session.game = game_of(5, 12, ["29"]).with_seats(2)
+  session.game.boat[0] = spade(9)
+  expect session.status() == "3 cards left."
+  session.game.boat[1] = spade(6)
+  expect session.status() == "4 cards left."
+  session.game.boat[1] = spade(7)
+  expect session.status() == "4 cards left, and no moves. Try hint, undo or restart."
+}
+
+// Names a seat by its letter, unless it's the one seat of a boat without letters.
+fn typed(move: Move, seats: Int) -> Text {
+  from = match move.from {
+    :column(index) => "{index + 1}"
+    :seat(seat) => if seats == 1 and seat == 0 { "b" } else { "wxyz"[seat..seat + 1] }
+  }
+
+  from + move.to.name[..1]
+}
+
 test "any typing leaves the game as the rules made it" (words: List<Text>, moves: List<Move>) {
-  var session = new_session(), model = copy session.game
+  seats = each(1..=4)
+  var session = new_session(seats), model = copy session.game
   for word in words { _ = session.respond(word) }
   _ = session.respond("restart")
   for move in moves {
-    if move.from is :seat(1..=3) { continue }
-    _ = session.respond(notation.text(move))
+    _ = session.respond(typed(move, seats))
     model.play(move) catch _ {}
     expect session.game == model
   }
