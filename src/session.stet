@@ -63,7 +63,10 @@ pub fn Session.screen(self) -> Text { "{view.board(@game, @style)}\n\n{@status()
 
 fn Session.status(self) -> Text {
   if @game.is_won() {
-    return "You won, in {@history.size.with_noun("move", "moves")}!"
+    won = "You won, in {@history.size.with_noun("move", "moves")}!"
+    if @game.boat.size == 1 { return won }
+    needed = @history.map(game => game.cards_aboard()).max() else 0
+    return "{won}\nYou needed {needed} of {@game.boat.size} seats."
   }
 
   left = "{@game.cards_left().with_noun("card", "cards")} left"

@@ -14,6 +14,21 @@ test "a game is played to its end, in either case and with or without targets" {
   expect session.respond("b").ends_with("\n\nYou won, in 4 moves!") and session.is_over()
 }
 
+test "a win with a larger boat says the most cards that were aboard at once" {
+  expect new_session(4).respond("1b 1b x 2b w x").ends_with("6 moves!\nYou needed 2 of 4 seats.")
+  expect new_session(3).respond("1b 1b 2b x w y").ends_with("!\nYou needed 3 of 3 seats.")
+  expect new_session(2).respond("2b b 1b 1f b").ends_with("!\nYou needed 1 of 2 seats.")
+}
+
+test "moves that were taken back need no seats" {
+  game = game_of(5, 7, ["66"]).with_seats(2)
+  win = Win.of(game, [from_column(1, :ebb), from_column(1, :ebb)]) else panic("these win")
+  var session = Session.new(win, Solver.new(4), 1000, :plain)
+  _ = session.respond("1b 1b")
+  _ = session.respond(each("undo 2", "restart"))
+  expect session.respond("1f 1f").ends_with("You won, in 2 moves!\nYou needed 0 of 2 seats.")
+}
+
 table Mistake     | line: Str | reply: Str {
   nonsense        | "dance"   | "That's not a move. Type ? for help."
   empty_column    | "3f"      | "There's no card there."

@@ -1,5 +1,6 @@
 // Draws a game as lines of text.
 import ./cards { Card, Rank }
+import ./notation
 import ./rules { Game, Move, Source }
 
 pub type Style = plain | colored
@@ -7,21 +8,10 @@ pub type Style = plain | colored
 const cell_width = 6
 
 pub fn board(game: Game, style: Style) -> Text {
-  boat = if game.boat[0] is some(card) { card_cell(card, style) } else { cell("·") }
   gap = cell("")
-  var lines: List<Text> = [
-    row([cell("Flood"), cell("↑"), gap, cell("Ebb"), cell("↓"), gap, cell("Boat")]),
-    row([
-      card_cell(game.flood, style),
-      wanted_ranks(game.flood_ranks()),
-      card_cell(game.ebb, style),
-      wanted_ranks(game.ebb_ranks()),
-      boat,
-      playable_mark(game, :seat(0), style),
-    ]),
-    "",
-    row(List.filled_by(rules.column_count, index => cell("{index + 1}"))),
-  ]
+  var lines = piles_and_boat(game, style)
+  lines.push("")
+  lines.push(row(List.filled_by(rules.column_count, index => cell("{index + 1}"))))
 
   tallest = game.columns.map(column => column.size).max() else 0
   for depth in 0..=tallest {
@@ -33,6 +23,26 @@ pub fn board(game: Game, style: Style) -> Text {
   }
 
   lines.join("\n").trim_end()
+}
+
+fn piles_and_boat(game: Game, style: Style) -> List<Text> {
+  gap = cell("")
+  names: List<Text> = [cell("Flood"), cell("↑"), gap, cell("Ebb"), cell("↓")]
+  piles: List<Text> = [
+    card_cell(game.flood, style),
+    wanted_ranks(game.flood_ranks()),
+    card_cell(game.ebb, style),
+    wanted_ranks(game.ebb_ranks()),
+  ]
+
+  seats = game.boat.map(card => card.map(aboard => card_cell(aboard, style)) else cell("·"))
+  marks = List.filled_by(seats.size, seat => playable_mark(game, :seat(seat), style))
+  if seats.size == 1 {
+    return [row(names + [gap, cell("Boat")]), row(piles + seats + marks)]
+  }
+
+  letters = List.filled_by(seats.size, seat => cell(notation.seat_letter(seat)))
+  [row(names + [cell("Boat:")] + letters), row(piles + seats), row([gap.repeat(6)] + marks)]
 }
 
 pub fn either_rank(ranks: [Rank; 2]) -> Text {
