@@ -52,17 +52,28 @@ pub fn moves_to_try(game: Game) -> List<Move> {
   game.legal_moves().filter(move => is_worth_trying(game, move)).sorted_by(move => turn(game, move))
 }
 
+// Of several cards of one rank aboard, only the first is tried. A move to the boat has to free a
+// card that can be played, at once or after more such moves from its column.
 fn is_worth_trying(game: Game, move: Move) -> Bool {
-  move.to != :boat or played(game, [move]).legal_moves().any(next => next.from == move.from)
+  if move.from is :seat(seat) {
+    return game.boat[..seat].all(card => card?.rank != game.boat[seat]?.rank)
+  }
+
+  if move.to != :boat { return true }
+  later = played(game, [move])
+  later.legal_moves().any(next => next.from == move.from and is_worth_trying(later, next))
 }
 
-fn turn(game: Game, move: Move) -> Int {
+// Within each kind of move, the columns come first, and then the boat's cards by rank.
+fn turn(game: Game, move: Move) -> (Int, Int) {
   card = game.card_at(move.from) else panic("a legal move has a card")
-  match move.to {
+  kind = match move.to {
     :flood => if card.rank != game.flood.rank { 0 } else { 2 }
     :ebb => if card.rank != game.ebb.rank { 1 } else { 3 }
     :boat => 4
   }
+
+  (kind, if move.from is :seat(_) { card.rank } else { 0 })
 }
 
 // Each of the ten columns, the boat, the flood and the ebb has a number for each height and rank.
@@ -79,7 +90,11 @@ fn number(place: Int, cards_under: Int, card: cards.Card) -> u64 {
 
 pub fn plain_key(game: Game) -> u64 {
   var key = number(11, 0, game.flood) ^ number(12, 0, game.ebb)
-  if game.boat[0] is some(card) { key ^= number(10, 0, card) }
+  aboard = game.boat.filter_map(card => card)
+  for at, card in aboard {
+    key ^= number(10, aboard[..at].count(other => other.rank == card.rank), card)
+  }
+
   for place, column in game.columns {
     for cards_under, card in column { key ^= number(place, cards_under, card) }
   }

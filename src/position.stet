@@ -3,15 +3,19 @@
 // Each place where a card can lie is a spot, with a bit of its own: five for each column, and one
 // for each rank that the boat can hold. Cards never move between columns, so a layout can work out
 // once what each spot's card does to a position, and a move is then two xors. Suits are dropped,
-// since no rule looks at them.
+// since no rule looks at them, and so is the order of the seats.
+//
+// Cards of one rank that are aboard together are twins. They share a spot, and the layout's xors
+// are corrected for them.
 //
 // The key is the xor of one random number for each card, chosen by its place, its height and its
-// rank. So it depends on nothing but the position, and not on where the search began.
+// rank, where twins count as lying on each other. So it depends on nothing but the position, and
+// not on where the search began.
 part proofs/position
 
 import random
 import ./cards { Card, Rank }
-import ./rules { Game, Move, Target, after_move }
+import ./rules { Game, Move, Source, Target, after_move, seats_with }
 import ./winning { is_worth_trying }
 
 // The columns' spots come first, each column's from the bottom up.
@@ -22,21 +26,33 @@ type Spot = Int where 0 <= it < 64
 // No card lies here, so a step from it changes nothing.
 const unused_spot = 63
 
-// `free` has the spots of the last card of each column, and of the boat's card.
-pub type Position {
+// The spots of the columns' cards that lie on another.
+const upper_spots: u64 = 0b11110_11110_11110_11110_11110_11110_11110_11110_11110_11110
+
+// By rank, how many seats have such a card. A one-seat search is faster without it, and has none.
+type Tally<room> = [u8; min(room - 1, 1) * rank_slots]
+
+// Where a tally counts the empty seats.
+const no_rank = 0
+
+// `free` has the spots of the last card of each column, and of the boat's cards. The boat has at
+// most `room` seats.
+pub type Position<room> {
   pub readonly key: u64,
   free: u64,
   flood: Rank,
   ebb: Rank,
+  tally: Tally<room>,
   // The game that this stands for.
   pub readonly game: ProofOnly<Game>,
 }
   // The running key always equals the one computed from scratch.
   claim @key == key_from_scratch(@game)
   claim are_free_spots(@free, @game) and @flood == @game.flood.rank and @ebb == @game.ebb.rank
+  claim @game.boat.size <= room and (room == 1 or is_tally_of(@tally, @game))
 
-pub fn Position.of(game: Game) -> Position {
-  require game.boat.size == 1
+pub fn Position.of(game: Game) -> Position<room> {
+  proved require game.boat.size <= room
   claim result.game == game
 
   var key = pile_key(flood, game.flood.rank) ^ pile_key(ebb, game.ebb.rank), free: u64 = 0
@@ -66,12 +82,16 @@ pub fn Position.of(game: Game) -> Position {
     if not column.is_empty() { free |= bit(column_spot(index, column.size - 1)) }
   }
 
-  if game.boat[0] is some(card) {
-    key ^= spot_key(boat_spot(card.rank), card.rank)
-    free |= bit(boat_spot(card.rank))
+  var tally: Tally<room> = [0; min(room - 1, 1) * rank_slots]
+  if room > 1 { tally[no_rank] = u8(game.boat.size - game.cards_aboard()) }
+  for rank in cards.ace..rank_slots {
+    aboard = game.boat.count(card => card?.rank == rank)
+    for twins in 0..aboard { key ^= card_keys[boat][twins][rank] }
+    if aboard > 0 { free |= bit(boat_spot(rank)) }
+    if room > 1 { tally[rank] = u8(aboard) }
   }
 
-  Position { key, free, flood: game.flood.rank, ebb: game.ebb.rank, game: proof_only(game) }
+  Position { key, free, flood: game.flood.rank, ebb: game.ebb.rank, tally, game: proof_only(game) }
 }
 
 pub inline fn Position.is_won(self) -> Bool {
@@ -92,11 +112,12 @@ pub table Kind | to: Target {
 
 pub data Step { kind: Kind, from: Spot }
 
-pub fn Step.move(self) -> Move {
-  Move {
-    from: if @from >= first_boat_spot { :seat(0) } else { :column(@from / rules.column_height) },
-    to: @kind.to,
-  }
+pub fn Step.move(self, game: Game) -> Move { Move { from: source_at(game, @from), to: @kind.to } }
+
+// Of twins, it's the one in the first seat.
+fn source_at(game: Game, spot: Spot) -> Source {
+  if spot < first_boat_spot { return :column(spot / rules.column_height) }
+  :seat(game.seat_of(spot - first_boat_spot + cards.ace) else panic("a step has a card"))
 }
 
 const rank_slots = cards.king + 1
@@ -106,6 +127,8 @@ type BySpot = [u64; 64]
 
 // What the search needs to know about the cards of one game, and of those that it leads to.
 pub type Layout {
+  // By spot, the rank of its card.
+  ranks: [Rank; 64] = [cards.ace; 64],
   // By a pile's rank, the spots of the cards that it takes.
   level: ByRank<u64> = [0; rank_slots],
   above: ByRank<u64> = [0; rank_slots],
@@ -157,6 +180,7 @@ fn Layout.add(edit self, spot: Spot, rank: Rank, rank_under: Rank?) {
   }
 
   (below, above) = (cards.rank_below(rank), cards.rank_above(rank))
+  @ranks[spot] = rank
   mark(edit @level, rank, spot)
   mark(edit @above, below, spot)
   mark(edit @below, above, spot)
@@ -190,10 +214,10 @@ fn mark(edit spots: ByRank<u64>, pile: Rank, spot: Spot) {
   spots[pile] |= bit(spot)
 }
 
-// Returns every legal move of that kind, except that one to the boat has to free a card which a
-// pile would take at once. That loses no win, since any other move to the boat can wait until the
-// card under it is wanted, or else isn't needed.
-pub inline fn Layout.steps(self, position: Position, kind: Kind) -> Steps {
+// Returns every legal move of that kind, except that one to the boat has to dig toward a card which
+// a pile would take now, and which the empty seats are enough to free. That loses no win, since any
+// other move to the boat can wait until a card under it is wanted, or else isn't needed.
+pub inline fn Layout.steps<room>(self, position: Position<room>, kind: Kind) -> Steps {
   proved require @fits(position.game)
   claim result.kind == kind
   claim every from in 0..64 {
@@ -205,14 +229,9 @@ pub inline fn Layout.steps(self, position: Position, kind: Kind) -> Steps {
     :fall => @below[position.ebb]
     :level_flood => @level[position.flood]
     :level_ebb => @level[position.ebb]
-    :stow => {
-      // This is all ones if the boat is empty. A branch here would often be mispredicted.
-      if_empty = u64(0) -% u64(position.free < bit(first_boat_spot))
-      (@blocks_flood[position.flood] | @blocks_ebb[position.ebb]) & if_empty
-    }
+    :stow => position.worth_stowing(@blocks_flood[position.flood] | @blocks_ebb[position.ebb])
   }
 
-  proof boat_is_empty(position.free, position.game)
   prove every from in 0..64 {
     has_bit(position.free & wanted, from) == is_step(position.game, Step { kind, from })
   } by {
@@ -221,6 +240,22 @@ pub inline fn Layout.steps(self, position: Position, kind: Kind) -> Steps {
   }
 
   Steps { kind, spots: position.free & wanted }
+}
+
+// `blockers` are the spots that lie right on a wanted card. Each empty seat reaches one spot
+// higher.
+inline fn Position.worth_stowing(self, blockers: u64) -> u64 {
+  if room == 1 {
+    proof boat_is_empty(@free, @game)
+
+    // This is all ones if the boat is empty. A branch here would often be mispredicted.
+    if_empty = u64(0) -% u64(@free < bit(first_boat_spot))
+    return blockers & if_empty
+  }
+
+  var spots: u64 = 0
+  for _ in 0..Int(@tally[no_rank]) { spots = blockers | ((spots <<% 1) & upper_spots) }
+  spots
 }
 
 pub type Steps { pub readonly kind: Kind, spots: u64 }
@@ -246,9 +281,18 @@ pub Steps is Iterator {
   }
 }
 
+// If the step's card enters or leaves the boat, returns how many others of its rank are there.
+inline fn Layout.twins<room>(self, position: Position<room>, step: Step) -> Int {
+  if room == 1 or step.from == unused_spot { return 0 }
+  aboard = Int(position.tally[@ranks[step.from]])
+  if step.kind == :stow { aboard } else if step.from >= first_boat_spot { aboard - 1 } else { 0 }
+}
+
 // Lets the search look a position up without building it.
-pub inline fn Layout.key_after(self, position: Position, step: Step) -> u64 {
-  position.key ^ match step.kind {
+pub inline fn Layout.key_after<room>(self, position: Position<room>, step: Step) -> u64 {
+  (rank, twins) = (@ranks[step.from], @twins(position, step))
+  correction = card_keys[boat][0][rank] ^ card_keys[boat][twins][rank]
+  position.key ^ correction ^ match step.kind {
     :rise => @rise_key[step.from]
     :fall => @fall_key[step.from]
     :level_flood | :level_ebb => @level_key[step.from]
@@ -257,32 +301,45 @@ pub inline fn Layout.key_after(self, position: Position, step: Step) -> u64 {
 }
 
 // Returns the key after the first step of that kind, or the position's own if there's none.
-pub inline fn Layout.first_key(self, position: Position, kind: Kind) -> u64 {
+pub inline fn Layout.first_key<room>(self, position: Position<room>, kind: Kind) -> u64 {
   proved require @fits(position.game)
 
   from = (@steps(position, kind).spots | bit(unused_spot)).trailing_zeros()
   @key_after(position, Step { kind, from })
 }
 
-pub inline fn Layout.after(self, position: Position, step: Step) -> Position {
+pub inline fn Layout.after<room>(self, position: Position<room>, step: Step) -> Position<room> {
   proved require @fits(position.game) and is_step(position.game, step)
   claim result.key == @key_after(position, step)
-  claim result.game == after_move(position.game, step.move()) and @fits(result.game)
+  claim result.game == after_move(position.game, step.move(position.game)) and @fits(result.game)
 
   proof {
     step_moves_its_card(position.game, step)
     key_follows(self, position, step)
     free_spots_follow(self, position, step)
-    layout_still_fits(self, position.game, step.move())
+    layout_still_fits(self, position.game, step.move(position.game))
   }
 
-  freed = if step.kind == :stow { @stowed_free[step.from] } else { @played_free[step.from] }
+  rank = @ranks[step.from]
+  var freed = if step.kind == :stow { @stowed_free[step.from] } else { @played_free[step.from] }
+  if @twins(position, step) > 0 { freed ^= bit(boat_spot(rank)) }
+
+  var tally = position.tally
+  if room > 1 and step.kind == :stow {
+    tally[no_rank] -= 1
+    tally[rank] += 1
+  } else if room > 1 and step.from >= first_boat_spot {
+    tally[no_rank] += 1
+    tally[rank] -= 1
+  }
+
   Position {
     key: @key_after(position, step),
     free: position.free ^ freed,
     flood: if step.kind == :rise { ranks_above[position.flood] } else { position.flood },
     ebb: if step.kind == :fall { ranks_below[position.ebb] } else { position.ebb },
-    game: proof_only(after_move(position.game, step.move())),
+    tally,
+    game: proof_only(after_move(position.game, step.move(position.game))),
   }
 }
 
@@ -336,7 +393,7 @@ fn pile_key(pile: Int, rank: Rank) -> u64 { card_keys[pile][0][rank] }
 // The key as the top of this file defines it, from the cards of a whole game.
 pub spec fn key_from_scratch(game: Game) -> u64 {
   opaque
-  piles_key(game) ^ columns_key(game, rules.column_count) ^ boat_key(game)
+  piles_key(game) ^ columns_key(game, rules.column_count) ^ boat_key(game, cards.king)
 }
 
 spec fn number(place: Int, cards_under: Int, rank: Rank) -> u64 {
@@ -351,8 +408,19 @@ spec fn piles_key(game: Game) -> u64 {
   number(flood, 0, game.flood.rank) ^ number(ebb, 0, game.ebb.rank)
 }
 
-spec fn boat_key(game: Game) -> u64 {
-  if game.boat[0] is some(card) { number(boat, 0, card.rank) } else { 0 }
+// Of the boat's cards up to that rank.
+spec fn boat_key(game: Game, highest: Int) -> u64 {
+  require 0 <= highest <= cards.king
+
+  if highest == 0 { return 0 }
+  boat_key(game, highest - 1) ^ twins_key(highest, seats_with(game, highest))
+}
+
+spec fn twins_key(rank: Rank, count: Int) -> u64 {
+  require 0 <= count <= rules.max_seats
+
+  if count == 0 { return 0 }
+  twins_key(rank, count - 1) ^ number(boat, count - 1, rank)
 }
 
 // Of the first `count` columns.
@@ -370,13 +438,19 @@ spec fn column_key(index: rules.ColumnIndex, column: [Card]) -> u64 {
   column_key(index, column[..column.size - 1]) ^ number(index, column.size - 1, card.rank)
 }
 
+spec fn is_tally_of(tally: [u8], game: Game) -> Bool {
+  tally.size == rank_slots
+    and tally[no_rank] == seats_with(game, none)
+    and every rank in cards.ace..rank_slots { tally[rank] == seats_with(game, rank) }
+}
+
 spec fn are_free_spots(spots: u64, game: Game) -> Bool {
   every spot in 0..64 { has_bit(spots, spot) == is_free(game, spot) }
 }
 
 spec fn is_free(game: Game, spot: Spot) -> Bool {
   if spot >= first_boat_spot {
-    return game.boat[0] is some(card) and spot == boat_spot(card.rank)
+    return spot != unused_spot and seats_with(game, spot - first_boat_spot + cards.ace) > 0
   }
 
   game.columns[spot / rules.column_height].size == spot % rules.column_height + 1
@@ -408,18 +482,16 @@ spec fn lying_at(game: Game, spot: Spot) -> Lying? {
 pub spec fn is_step(game: Game, step: Step) -> Bool {
   opaque
 
-  claim if result { rules.is_legal(game, step.move()) }
+  claim if result { rules.is_legal(game, step.move(game)) }
 
-  Lying { rank, rank_under } = lying_at(game, step.from) else return false
+  rank = lying_at(game, step.from)?.rank else return false
   (above, below) = (cards.rank_above(game.flood.rank), cards.rank_below(game.ebb.rank))
   is_free(game, step.from) and match step.kind {
     :rise => rank == above
     :fall => rank == below
     :level_flood => rank == game.flood.rank
     :level_ebb => rank == game.ebb.rank
-    :stow => game.boat[0] is none
-      and rank_under is some(under)
-      and [game.flood.rank, above, game.ebb.rank, below].has(under)
+    :stow => is_worth_trying(game, step.move(game))
   }
 }
 
@@ -428,7 +500,7 @@ pub spec fn step_for(game: Game, move: Move) -> Step {
   opaque
 
   require is_worth_trying(game, move)
-  claim is_step(game, result) and result.move() == move
+  claim is_step(game, result) and result.move(game) == move
 
   rank = rules.moved_card(game, move)?.rank else never
   from = match move.from {

@@ -47,6 +47,9 @@ pub fn Game.card_at(self, source: Source) -> Card? {
   }
 }
 
+// Returns the first seat whose card has that rank.
+pub fn Game.seat_of(self, rank: Rank) -> Int? { @boat.find_where(card => card?.rank == rank) }
+
 pub fn Game.flood_ranks(self) -> [Rank; 2] { [@flood.rank, cards.rank_above(@flood.rank)] }
 
 pub fn Game.ebb_ranks(self) -> [Rank; 2] { [@ebb.rank, cards.rank_below(@ebb.rank)] }
@@ -130,6 +133,11 @@ pub spec fn is_legal(game: Game, move: Move) -> Bool {
 }
 
 pub spec fn first_empty_seat(game: Game) -> Int? { game.boat.find_where(card => card is none) }
+
+// How many seats have a card of that rank, or with none, how many are empty.
+pub spec fn seats_with(game: Game, rank: Rank?) -> Int {
+  game.boat.count(card => card?.rank == rank)
+}
 
 pub spec fn is_cleared(game: Game) -> Bool {
   (every card in game.boat { card is none }) and every column in game.columns { column.is_empty() }

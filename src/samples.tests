@@ -36,6 +36,17 @@ pub fn small_game(seed: u64, card_count: Int = 16) -> Game {
   game
 }
 
+// Returns ten cards in two or three columns, which often need a larger boat to be won.
+pub fn tight_game(seed: u64) -> Game {
+  var generator = random.new(seed), game = game_of(2, 8, [])
+  columns = 2 + generator.below(2)
+  for at in 0..10 {
+    game.columns[9 - at % columns].push(spade(2 + generator.below(7)))
+  }
+
+  game
+}
+
 // A plain search, which tries every legal move and remembers whole games.
 pub fn can_be_won(game: Game, edit known: Map<Game, Bool>) -> Bool {
   if known.get(game) is some(answer) { return answer }

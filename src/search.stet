@@ -11,8 +11,8 @@ import ./rules { Game, Move, after_move }
 import ./win { Win }
 import ./winning
 
-// Each card in the columns moves at most twice, and the boat's once.
-const longest_line = 2 * rules.column_count * rules.column_height + 1
+// Each card in the columns moves at most twice, and each in the boat once.
+const longest_line = 2 * rules.column_count * rules.column_height + rules.max_seats
 
 // 2^17 buckets of 64 bytes are 8 MiB, and hold about a million dead ends.
 const table_index_bits = 17
@@ -25,6 +25,8 @@ pub type Solver {
   dead_ends: DeadEnds,
   // Whether the table is as good as new, so that there's no need to clear it.
   is_fresh: Bool = true,
+  // The size of the boat that the table's dead ends were found with.
+  seats: rules.SeatCount = 1,
   layout: Layout = Layout.empty(),
   // The latest search's budget. As a parameter, it would take a register from the inner loops.
   budget: Int = 0,
@@ -49,7 +51,8 @@ pub fn Solver.forget(edit self) {
   @is_fresh = true
 }
 
-// Examines at most `budget` positions. The dead ends that it finds are kept for later searches.
+// Examines at most `budget` positions. The dead ends that it finds are kept for later searches,
+// until one has another size of boat.
 pub fn Solver.solve(edit self, game: Game, budget: Int) -> Verdict {
   require budget >= 0
   claim @examined <= budget
@@ -62,8 +65,8 @@ pub fn Solver.solve(edit self, game: Game, budget: Int) -> Verdict {
 
   // Unless the table misleads it, it neither reports nor records a dead end that could be won.
   claim if result is :dead_end { was_misled() or not winning.can_be_won(game) }
-  claim before Solver.remember(_, dead_end, _) {
-    was_misled() or not winning.can_be_won(dead_end.game)
+  claim before Solver.remember(_, _, dead_end, _) {
+    was_misled() or not winning.can_be_won(dead_end)
   }
 
   // A line that it finds always passes the replay.
@@ -73,29 +76,45 @@ pub fn Solver.solve(edit self, game: Game, budget: Int) -> Verdict {
   claim never uses DeadEnds.has except [Solver.recalls]
   claim never uses DeadEnds.record except [Solver.remember]
 
-  start = Position.of(game)
+  // A game that's lost with one boat may be won with another, and has the same key.
+  if game.boat.size != @seats { @forget() }
+  @seats = game.boat.size
   @is_fresh = false
   @layout = Layout.of(game)
   @budget = budget
   @examined = 0
   @line_size = 0
-  if @recalls(start.key, start.game) { return :dead_end }
-  match @explore(start) {
-    :won => :won(Win.of(game, @winning_moves()) else panic("the search broke the rules"))
+  outcome = if @seats == 1 {
+    start = Position<1>.of(game)
+    if @recalls(start.key, start.game) { :dead_end } else { @explore(start) }
+  } else {
+    start = Position<rules.max_seats>.of(game)
+    if @recalls(start.key, start.game) { :dead_end } else { @explore(start) }
+  }
+
+  match outcome {
+    :won => :won(Win.of(game, @winning_moves(game)) else panic("the search broke the rules"))
     :dead_end => :dead_end
     :cut_short => :cut_short
   }
 }
 
-fn Solver.winning_moves(self) -> List<Move> {
-  proved require @line_size <= longest_line and has_no_gaps(@line[..@line_size])
-  claim result == moves_of(@line[..@line_size])
+// A step doesn't say which seat it takes a card from, so this plays the line to see.
+fn Solver.winning_moves(self, game: Game) -> List<Move> {
+  proved require @has_line_for(game)
+  claim result == moves_of(game, @line[..@line_size])
 
-  proof moves_are_reversed(@line[..@line_size])
-  @line[..@line_size].reversed().map(step => (step else panic("the line has no gaps")).move())
+  var reached = game, moves = List<Move>()
+  for step in reverse @line[..@line_size] {
+    move = (step else panic("the line has no gaps")).move(reached)
+    reached.play(move) catch _ { panic("the search broke the rules") }
+    moves.push(move)
+  }
+
+  moves
 }
 
-simd fn Solver.explore(edit self, position: Position) -> Outcome {
+simd fn Solver.explore<room>(edit self, position: Position<room>) -> Outcome {
   proved require not @is_fresh and @layout.fits(position.game) and @line_size == 0
   claim never allocates
   claim @budget == old @budget and @layout == old @layout and not @is_fresh
@@ -113,8 +132,8 @@ simd fn Solver.explore(edit self, position: Position) -> Outcome {
 
   claim if result == :won { @has_line_for(position.game) } else { @line_size == 0 }
   claim if result == :dead_end { was_misled() or not winning.can_be_won(position.game) }
-  claim before Solver.remember(_, dead_end, _) {
-    was_misled() or not winning.can_be_won(dead_end.game)
+  claim before Solver.remember(_, _, dead_end, _) {
+    was_misled() or not winning.can_be_won(dead_end)
   }
 
   if position.is_won() { return :won }
@@ -139,12 +158,12 @@ simd fn Solver.explore(edit self, position: Position) -> Outcome {
   if outcome != :dead_end { return outcome }
 
   proof if not was_misled() { no_step_wins(position.game) }
-  @remember(position, @examined - examined_earlier)
+  @remember(position.key, position.game, @examined - examined_earlier)
   :dead_end
 }
 
 // Returns :dead_end if every step of that kind leads to one.
-inline fn Solver.try_steps(edit self, position: Position, kind: Kind) -> Outcome {
+inline fn Solver.try_steps<room>(edit self, position: Position<room>, kind: Kind) -> Outcome {
   proved require not @is_fresh and @layout.fits(position.game) and @line_size == 0
   claim @budget == old @budget and @layout == old @layout and not @is_fresh
   claim @examined >= old @examined
@@ -157,8 +176,8 @@ inline fn Solver.try_steps(edit self, position: Position, kind: Kind) -> Outcome
     was_misled() or every from in 0..64 { fails_to_win(position.game, Step { kind, from }) }
   }
 
-  claim before Solver.remember(_, dead_end, _) {
-    was_misled() or not winning.can_be_won(dead_end.game)
+  claim before Solver.remember(_, _, dead_end, _) {
+    was_misled() or not winning.can_be_won(dead_end)
   }
 
   for step in @layout.steps(position, kind) {
@@ -183,8 +202,8 @@ inline fn Solver.try_steps(edit self, position: Position, kind: Kind) -> Outcome
 
 // The line never outgrows its array.
 inline fn Solver.add_to_line(edit self, step: Step, _game: ProofOnly<Game>) {
-  proved require rules.is_legal(_game, step.move())
-    and @has_line_for(after_move(_game, step.move()))
+  proved require rules.is_legal(_game, step.move(_game))
+    and @has_line_for(after_move(_game, step.move(_game)))
   claim never panics
   claim @has_line_for(_game)
   claim identical(self, Solver { ..old self, line: @line, line_size: @line_size })
@@ -203,15 +222,15 @@ inline fn Solver.recalls(edit self, key: u64, _game: ProofOnly<Game>) -> Bool {
 }
 
 // Records a dead end that took that many positions to establish.
-inline fn Solver.remember(edit self, position: Position, examined: Int) {
-  proved require not @is_fresh and examined >= 1
-  claim @dead_ends.holds(position.key)
+inline fn Solver.remember(edit self, key: u64, _game: ProofOnly<Game>, examined: Int) {
+  proved require not @is_fresh and examined >= 1 and key == key_from_scratch(_game)
+  claim @dead_ends.holds(key)
   claim identical(self, Solver { ..old self, dead_ends: @dead_ends })
-  claim before DeadEnds.record(_, key, work) {
-    key == key_from_scratch(position.game) and work == min(examined, 16_777_215)
+  claim before DeadEnds.record(_, recorded, work) {
+    recorded == key_from_scratch(_game) and work == min(examined, 16_777_215)
   }
 
-  @dead_ends.record(position.key, min(examined, buckets.max_work))
+  @dead_ends.record(key, min(examined, buckets.max_work))
 }
 
 // The table said that a game was a dead end, though it can be won. That takes a key collision.

@@ -1,7 +1,7 @@
 import random
 import ./notation
 import ./plain_search { PlainSolver }
-import ./samples { can_be_won, game_of, played, small_game }
+import ./samples { can_be_won, game_of, played, small_game, tight_game }
 
 const plenty = 1_000_000_000
 const roomy_table = 12
@@ -20,10 +20,31 @@ fn reach(game: Game, edit seen: Set<Game>) {
   for move in game.legal_moves() { reach(played(game, [move]), edit seen) }
 }
 
+fn key_of(game: Game) -> u64 { Position<rules.max_seats>.of(game).key }
+
 test "it finds a win just when a plain search does" (seed: u64) {
   game = small_game(seed)
   var solver = Solver.new(roomy_table), known = Map<Game, Bool>()
   expect_right(solver.solve(game, plenty), game, edit known)
+}
+
+test "it's right with each boat, whatever it has learned with another" (seed: u64) {
+  var solver = Solver.new(roomy_table), known = Map<Game, Bool>()
+  for seats in [1, 2, 3, 4, 1] {
+    game = tight_game(seed).with_seats(seats)
+    expect_right(solver.solve(game, plenty), game, edit known)
+  }
+}
+
+test "the tight games include some that need each size of boat, and some that none wins" {
+  var solver = Solver.new(roomy_table)
+  needs = List.filled_by(
+    100,
+    seed => [1, 2, 3, 4].first_where(seats => {
+      solver.solve(tight_game(u64(seed)).with_seats(seats), plenty) is :won(_)
+    }) else 0,
+  )
+  expect [0, 1, 2, 3, 4].all(seats => needs.count(need => need == seats) >= 5)
 }
 
 test "the shuffles that it gives up on are lost even if every move to the boat is tried" {
@@ -67,6 +88,11 @@ test "on any shuffle, it gives the plain search's verdicts, lines and counts" (s
   expect_plain_answers(Game.shuffled(seed), Int(seed % 6), 400, seed)
 }
 
+test "with a larger boat, it gives the plain search's verdicts, lines and counts" (seed: u64) {
+  game = if seed % 2 == 0 { tight_game(seed) } else { Game.shuffled(seed) }
+  expect_plain_answers(game.with_seats(2 + Int(seed % 3)), Int(seed % 5), 200, seed)
+}
+
 test "it agrees with the plain search on real deals that overflow the table" {
   expect_plain_answers(Game.shuffled(each(u64(5), 6, 98, 220)), 8, 8000, 0)
 }
@@ -82,11 +108,10 @@ test "the small games include wins and losses that take some finding" {
   expect wins >= 10 and losses >= 10
 }
 
-test "wherever a search is cut short, the table holds only true dead ends" (seed: u64) {
-  game = small_game(seed)
+fn expect_only_true_dead_ends(game: Game) {
   var known = Map<Game, Bool>(), games = Set<Game>()
   reach(game, edit games)
-  winnable = games.filter(each => can_be_won(each, edit known)).map(each => Position.of(each).key)
+  winnable = games.filter(each => can_be_won(each, edit known)).map(each => key_of(each))
 
   var solver = Solver.new(roomy_table)
   whole = solver.solve(game, plenty)
@@ -97,6 +122,11 @@ test "wherever a search is cut short, the table holds only true dead ends" (seed
     expect not winnable.any(key => solver.dead_ends.has(key))
     expect solver.solve(game, plenty) == whole
   }
+}
+
+test "wherever a search is cut short, the table holds only true dead ends" (seed: u64) {
+  expect_only_true_dead_ends(small_game(seed))
+  expect_only_true_dead_ends(tight_game(seed).with_seats(2 + Int(seed % 3)))
 }
 
 test "a budget that's just enough gives a verdict, and one less doesn't" (seed: u64) {
@@ -130,7 +160,7 @@ test "a dead end's work is the number of positions examined for it" {
     solver.dead_ends.record(u64(top) << 24, solver.examined + more)
   }
 
-  expect solver.dead_ends.has(Position.of(game).key) == (more < 0)
+  expect solver.dead_ends.has(key_of(game)) == (more < 0)
 }
 
 test "work that passes its 24 bits is kept as the most that fits" {
@@ -145,7 +175,7 @@ test "work that passes its 24 bits is kept as the most that fits" {
   expect solver.solve(game, plenty) == :dead_end and solver.examined > buckets.max_work
 
   // It's found under its own key, and outlasts newcomers to its bucket that took just one less.
-  key = Position.of(game).key
+  key = key_of(game)
   for top in 1..=16 {
     solver.dead_ends.record(key ^ (u64(top) << 24), buckets.max_work - 1)
   }
@@ -164,6 +194,13 @@ test "it finds a line of the greatest length that it ever needs" {
   expect verdict == plain.solve(game, plenty)
 }
 
+test "with four seats, it digs four cards deep" {
+  game = game_of(2, 1, ["34567"]).with_seats(4)
+  var solver = Solver.new(roomy_table)
+  expect solver.solve(game, plenty) is :won(win) and played(game, win.moves).is_won()
+  expect solver.solve(game_of(2, 1, ["34567"]).with_seats(3), plenty) == :dead_end
+}
+
 test "a game that's already won needs no moves and no budget" {
   var solver = Solver.new(0)
   expect solver.solve(game_of(1, 1, []), 0) is :won(win) and win.moves.is_empty()
@@ -176,7 +213,7 @@ test "a key collision can lose a win, but can't make a false one" (seed: u64) {
   while solver.solve(game, plenty) is :won(win) {
     expect played(game, win.moves).is_won()
     on_the_way = played(game, win.moves[..generator.below(win.moves.size)])
-    solver.dead_ends.record(Position.of(on_the_way).key, 1)
+    solver.dead_ends.record(key_of(on_the_way), 1)
   }
 
   expect solver.solve(game, plenty) == :dead_end

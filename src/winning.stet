@@ -1,6 +1,6 @@
 // What it means that a game can be won, and why the search needn't try every move to the boat.
 // This is all proof, and none of it is built.
-import ./rules { Game, Move, after_move, is_cleared, is_legal, wins }
+import ./rules { ColumnIndex, Game, Move, after_move, is_cleared, is_legal, seats_with, wins }
 
 pub spec fn can_be_won(game: Game) -> Bool {
   opaque
@@ -17,13 +17,18 @@ pub spec fn most_moves(game: Game) -> Int {
   2 * game.columns.sum(column => column.size) + game.boat.count(card => card is not none)
 }
 
-// A move to the boat has to free a card which a pile would take at once.
+// A move to the boat has to dig toward a card which a pile would take now, and which has no more
+// cards on it than there are empty seats.
 pub spec fn is_worth_trying(game: Game, move: Move) -> Bool {
-  later = after_move(game, move)
-  is_legal(game, move)
-    and (move.to != :boat
-      or is_legal(later, Move { from: move.from, to: :flood })
-      or is_legal(later, Move { from: move.from, to: :ebb }))
+  if not is_legal(game, move) { return false }
+  :column(index) = move.from else return true
+  move.to != :boat or any on_top in 1..=seats_with(game, none) { is_wanted(game, index, on_top) }
+}
+
+// A pile would take the card of that column that has that many cards on it.
+pub spec fn is_wanted(game: Game, index: ColumnIndex, on_top: Int) -> Bool {
+  card = game.columns[index].get(game.columns[index].size - 1 - on_top) else return false
+  game.flood_ranks().has(card.rank) or game.ebb_ranks().has(card.rank)
 }
 
 // Moves that pass the replay show that their game can be won.

@@ -58,9 +58,9 @@ proof fn free_card_is_known(layout: Layout, game: Game, spot: Spot) {
 proof fn step_moves_its_card(game: Game, step: Step) {
   require is_step(game, step)
 
-  spec later = after_move(game, step.move())
+  spec later = after_move(game, step.move(game))
   claim is_free(game, step.from)
-    and lying_at(game, step.from)?.rank == rules.moved_card(game, step.move())?.rank
+    and lying_at(game, step.from)?.rank == rules.moved_card(game, step.move(game))?.rank
   claim later.flood.rank
     == if step.kind == :rise { ranks_above[game.flood.rank] } else { game.flood.rank }
   claim later.ebb.rank
@@ -77,7 +77,7 @@ proof fn layout_still_fits(layout: Layout, game: Game, move: Move) {
   }
 }
 
-proof fn free_spots_follow(layout: Layout, position: Position, step: Step) {
+proof fn free_spots_follow<room>(layout: Layout, position: Position<room>, step: Step) {
   require layout.fits(position.game), is_step(position.game, step)
 
   spec freed = if step.kind == :stow {
@@ -86,7 +86,7 @@ proof fn free_spots_follow(layout: Layout, position: Position, step: Step) {
     layout.played_free[step.from]
   }
 
-  claim are_free_spots(position.free ^ freed, after_move(position.game, step.move()))
+  claim are_free_spots(position.free ^ freed, after_move(position.game, step.move(position.game)))
 
   free_card_is_known(layout, position.game, step.from)
 }
@@ -121,16 +121,17 @@ proof fn same_columns(game: Game, later: Game, count: Int) {
   claim columns_key(later, count) == columns_key(game, count)
 }
 
-proof fn key_follows(layout: Layout, position: Position, step: Step) {
+proof fn key_follows<room>(layout: Layout, position: Position<room>, step: Step) {
   require layout.fits(position.game), is_step(position.game, step)
-  claim layout.key_after(position, step) == key_from_scratch(after_move(position.game, step.move()))
+  claim layout.key_after(position, step)
+    == key_from_scratch(after_move(position.game, step.move(position.game)))
 
   game = position.game
-  later = after_move(game, step.move())
+  later = after_move(game, step.move(game))
   step_moves_its_card(game, step)
   free_card_is_known(layout, game, step.from)
-  if rules.moved_card(game, step.move()) is some(card) {
-    if step.move().from is :column(index) {
+  if rules.moved_card(game, step.move(game)) is some(card) {
+    if step.move(game).from is :column(index) {
       one_card_less(game, later, index, card, rules.column_count)
     } else {
       same_columns(game, later, rules.column_count)
@@ -150,7 +151,7 @@ spec fn key_parts(game: Game) -> KeyParts {
     flood: number(flood, 0, game.flood.rank),
     ebb: number(ebb, 0, game.ebb.rank),
     columns: columns_key(game, rules.column_count),
-    boat: boat_key(game),
+    boat: boat_key(game, cards.king),
   }
 }
 

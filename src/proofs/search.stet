@@ -2,7 +2,7 @@
 part of search
 
 spec fn fails_to_win(game: Game, step: Step) -> Bool {
-  not is_step(game, step) or not winning.can_be_won(after_move(game, step.move()))
+  not is_step(game, step) or not winning.can_be_won(after_move(game, step.move(game)))
 }
 
 proof fn no_step_wins(game: Game) {
@@ -26,7 +26,7 @@ proof fn no_step_wins(game: Game) {
 spec fn Solver.has_line_for(self, game: Game) -> Bool {
   @line_size <= min(winning.most_moves(game), longest_line)
     and has_no_gaps(@line[..@line_size])
-    and rules.wins(game, moves_of(@line[..@line_size]))
+    and rules.wins(game, moves_of(game, @line[..@line_size]))
 }
 
 spec fn has_no_gaps(line: [Step?]) -> Bool {
@@ -34,17 +34,8 @@ spec fn has_no_gaps(line: [Step?]) -> Bool {
 }
 
 // A line has its last step first.
-spec fn moves_of(line: [Step?]) -> [Move] {
+spec fn moves_of(game: Game, line: [Step?]) -> [Move] {
   if line.is_empty() { return [] }
   step = line[line.size - 1] else return []
-  [step.move()] + moves_of(line[..line.size - 1])
-}
-
-proof fn moves_are_reversed(line: [Step?]) {
-  require has_no_gaps(line)
-  decreases line.size
-  claim moves_of(line).size == line.size
-  claim every at in 0..line.size { line[line.size - 1 - at]?.move() == moves_of(line)[at] }
-
-  if not line.is_empty() { moves_are_reversed(line[..line.size - 1]) }
+  [step.move(game)] + moves_of(after_move(game, step.move(game)), line[..line.size - 1])
 }
