@@ -1,20 +1,28 @@
 import random
-import ./samples { can_be_won, played, small_game }
+import ./samples { can_be_won, from_column, game_of, played, small_game, tight_game }
 
-// Returns the win for the first small game, from this seed on, that has one.
-fn small_win(seed: u64) -> Win {
-  var solver = Solver.new(12), next = seed
+// Returns the win for the first small game, from this seed on, that has one with one seat. A larger
+// boat gets a tight game, since it would hardly ever lose the others.
+fn small_win(seed: u64, seats: Int, edit solver: Solver) -> Win {
+  var next = seed
   loop {
-    if solver.solve(small_game(next), 1_000_000) is :won(win) { return win }
+    game = if seats == 1 { small_game(next) } else { tight_game(next) }
+    if solver.solve(game, 1_000_000) is :won(win) { return win.with_seats(seats) }
     next = next +% 1
   }
 }
 
+// It takes over the dealer's dead ends, as it does in a real game.
+fn new_adviser(seed: u64, seats: Int, budget: Int) -> Adviser {
+  var solver = Solver.new(12)
+  dealt = small_win(seed, seats, edit solver)
+  Adviser.new(dealt, solver, budget)
+}
+
 // Plays at random until no move is left, and asks for a hint before each.
-fn wander(seed: u64, budget: Int, check: fn(Hint, [Game], Game)) {
-  dealt = small_win(seed)
-  var adviser = Adviser.new(dealt, Solver.new(12), budget), generator = random.new(seed)
-  var history = List<Game>(), game = dealt.game
+fn wander(seed: u64, seats: Int, budget: Int, check: fn(Hint, [Game], Game)) {
+  var adviser = new_adviser(seed, seats, budget), generator = random.new(seed)
+  var history = List<Game>(), game = adviser.dealt.game
   while not game.is_won() {
     check(adviser.hint(history, game), history, game)
     move = generator.choice(game.legal_moves()) else break
@@ -25,7 +33,7 @@ fn wander(seed: u64, budget: Int, check: fn(Hint, [Game], Game)) {
 
 test "a hint keeps the win, or names the very move that lost it" (seed: u64) {
   var known = Map<Game, Bool>()
-  wander(seed, 1_000_000_000, (hint, history, game) => match hint {
+  wander(seed, each(1..=4), 1_000_000_000, (hint, history, game) => match hint {
     :play(move) => expect can_be_won(played(game, [move]), edit known)
     :lost(back) => {
       expect can_be_won(history[history.size - back], edit known)
@@ -37,7 +45,7 @@ test "a hint keeps the win, or names the very move that lost it" (seed: u64) {
 
 test "with too small a budget, what a hint says is still true" (seed: u64) {
   var known = Map<Game, Bool>()
-  wander(seed, each(0, 5, 20), (hint, history, game) => {
+  wander(seed, each(1..=4), each(0, 5, 20), (hint, history, game) => {
     if hint is :play(move) { expect can_be_won(played(game, [move]), edit known) }
     if hint is :lost(_) | :lost_within(_) { expect not can_be_won(game, edit known) }
     if hint is :lost(back) | :lost_within(back) | :unsure(back) {
@@ -48,9 +56,8 @@ test "with too small a budget, what a hint says is still true" (seed: u64) {
 
 // Each hint has its own budget here, since a real game's positions differ widely in their cost.
 test "as play goes on, no hint goes back past a game that an earlier one vouched for" (seed: u64) {
-  dealt = small_win(seed)
-  var adviser = Adviser.new(dealt, Solver.new(12), 0), generator = random.new(seed)
-  var history = List<Game>(), game = dealt.game, safe_moves = 0
+  var adviser = new_adviser(seed, each(1..=4), 0), generator = random.new(seed)
+  var history = List<Game>(), game = adviser.dealt.game, safe_moves = 0
   while generator.choice(game.legal_moves()) is some(move) {
     adviser.budget = [0, 5, 1_000_000][generator.below(3)]
     kept_moves = match adviser.hint(history, game) {
@@ -66,8 +73,8 @@ test "as play goes on, no hint goes back past a game that an earlier one vouched
 }
 
 test "following the hints wins, with no budget left for them" (seed: u64) {
-  dealt = small_win(seed)
-  var adviser = Adviser.new(dealt, Solver.new(12), 1_000_000)
+  var adviser = new_adviser(seed, each(1..=4), 1_000_000)
+  dealt = adviser.dealt
   var history: List<Game> = [dealt.game]
   var game = played(dealt.game, [dealt.game.legal_moves().last() else panic("it can be won")])
   if adviser.hint(history, game) is not :play(_) { return }
@@ -79,4 +86,16 @@ test "following the hints wins, with no budget left for them" (seed: u64) {
   }
 
   expect game.cards_left() == 0
+}
+
+// Once the ebb has fallen to the 4, the 6 and the 5 both have to wait for the 4 under them.
+test "a game that's known to be lost with one seat is won with two" {
+  game = game_of(3, 5, ["465", "4"])
+  later = played(game, [from_column(2, :ebb)])
+  var solver = Solver.new(12)
+  :won(dealt) = solver.solve(game, 1000) else panic("it can be won")
+  expect solver.solve(later, 1000) == :dead_end
+
+  var adviser = Adviser.new(dealt.with_seats(2), solver, 1000)
+  expect adviser.hint([game.with_seats(2)], later.with_seats(2)) == :play(from_column(1, :boat))
 }

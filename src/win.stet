@@ -1,5 +1,5 @@
 // A game together with moves that win it. The only way to get one is to pass the replay.
-import ./rules { Game, Move, wins }
+import ./rules { Game, Move, SeatCount, wins }
 
 pub type Win { pub readonly game: Game, pub readonly moves: List<Move> }
   claim wins(@game, @moves)
@@ -26,15 +26,53 @@ pub fn is_winning(game: Game, moves: [Move]) -> Bool {
   replayed.is_won()
 }
 
-// Returns the rest of this win, if its moves pass through that game.
+// A win with one seat is also a win with more, by the very same moves.
+pub fn Win.with_seats(self, seats: SeatCount) -> Win {
+  require @game.boat.size == 1
+  claim result.game == @game.with_seats(seats) and result.moves == @moves
+  claim Win.of never returned none
+
+  Win.of(@game.with_seats(seats), @moves) else panic("more seats lose no win")
+}
+
+// Returns the rest of this win, if its moves pass through that game, or through one that only has
+// its cards in other seats.
 pub fn Win.resumed_at(self, game: Game) -> Win? {
   claim if result is some(rest) { rest.game == game }
 
   var reached = copy @game
   for at, move in @moves {
-    if reached == game { return Win.of(game, @moves[at..]) }
+    if is_same_but_for_seats(reached, game) {
+      return Win.of(game, reseated(@moves[at..], reached, game))
+    }
+
     reached.play(move) catch _ { panic("a win's moves are legal") }
   }
 
   Win.of(game, [])
+}
+
+fn is_same_but_for_seats(one: Game, other: Game) -> Bool {
+  (one.flood, one.ebb, one.boat.size) == (other.flood, other.ebb, other.boat.size)
+    and one.columns == other.columns
+    and one.boat.all(card => {
+      one.boat.count(each => each == card) == other.boat.count(each => each == card)
+    })
+}
+
+// Returns moves that play the same cards in `game` as these do in `model`.
+fn reseated(moves: [Move], model: Game, game: Game) -> List<Move> {
+  var leader = copy model, follower = copy game, followed = List<Move>()
+  for move in moves {
+    from: rules.Source = match move.from {
+      :column(index) => :column(index)
+      :seat(seat) => :seat(follower.boat.find(leader.boat[seat]) else panic("both have the card"))
+    }
+
+    followed.push(Move { from, to: move.to })
+    leader.play(move) catch _ { panic("a win's moves are legal") }
+    follower.play(Move { from, to: move.to }) catch _ { panic("seats make no move illegal") }
+  }
+
+  followed
 }

@@ -19,6 +19,32 @@ test "a win can be resumed only from a game on its way" {
   expect whole.resumed_at(game_of(5, 11, ["67"])) is none
 }
 
+test "a win is resumed from whichever seats its cards are in" {
+  game = game_of(5, 12, ["678", "J"]).with_seats(2)
+  moves = [
+    from_column(1, :boat),
+    from_column(1, :boat),
+    from_column(1, :flood),
+    from_boat(:flood, seat: 1),
+    from_column(2, :boat),
+    from_boat(:flood, seat: 0),
+    from_boat(:ebb, seat: 1),
+  ]
+
+  whole = Win.of(game, moves) else panic("these win")
+  var swapped = samples.played(game, moves[..3])
+  swapped.boat.reverse()
+  expect whole.resumed_at(swapped)?.moves == [
+    from_boat(:flood, seat: 0),
+    from_column(2, :boat),
+    from_boat(:flood, seat: 1),
+    from_boat(:ebb, seat: 0),
+  ]
+
+  swapped.boat[0] = swapped.boat[1]
+  expect whole.resumed_at(swapped) is none
+}
+
 test "the longest win that the rules allow takes every card through the boat" {
   game = game_of(5, 12, List.filled(10, "55555"))
   moves = List
