@@ -1,9 +1,10 @@
-// patience [SEED] [--solution] [--budget POSITIONS]
+// patience [SEED] [--solution] [--budget POSITIONS] [--seats N]
 import cli
 import cores
 import io
 import ./dealer { Budget, PassedOver }
 import ./notation
+import ./rules { SeatCount }
 import ./search { Solver }
 import ./session { Session }
 import ./view { Style }
@@ -13,9 +14,12 @@ data Options {
   seed: u64?,                              // the first shuffle to try, or else a random one
   solution: Bool,                          // print the deal and its winning moves, and don't play
   budget: Budget = dealer.default_budget,  // the most positions to examine in one search
+  seats: SeatCount = 1,                    // how many cards the boat holds; more is easier
 }
 
-Options is cli.Cli { seed as "SEED", budget as "--budget POSITIONS" }
+Options is cli.Cli {
+  seed as "SEED", budget as "--budget POSITIONS", seats as "--seats N"
+}
 
 // A random seed is short enough to note down.
 const random_seeds = 1_000_000
@@ -30,12 +34,13 @@ fn main() -> u8 {
   var solver = Solver.new()
   deal = dealer.deal(edit solver, seed, options.budget, passed => Console.print(excuse(passed)))
   Console.print("Deal {deal.seed} can be won ({positions(deal.examined)} examined).\n")
+  win = deal.win.with_seats(options.seats)
   if options.solution {
-    Console.print("{view.board(deal.win.game, output_style())}\n\n{notation.solution(deal.win)}")
+    Console.print("{view.board(win.game, output_style())}\n\n{notation.solution(win)}")
     return 0
   }
 
-  play(Session.new(deal.win, solver, options.budget, output_style())) catch e {
+  play(Session.new(win, solver, options.budget, output_style())) catch e {
     return io.report(1, "patience: {e}")
   }
 

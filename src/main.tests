@@ -38,13 +38,34 @@ test "a bad command line is refused" with scenarios {
   })
 }
 
+test "the boat has from one to four seats, and both kinds of help explain them" with scenarios {
+  with_tool(() => {
+    run = run_command("6 --seats {each("0", "5", "-1", "2.5", "x", "")}")
+    expect run.exit_code == 2 and run.stdout == "" and run.stderr.contains("--seats")
+    expect run_command("--help").stdout.contains("--seats N")
+    expect run_command("6", input: "help").stdout.contains("--seats")
+  })
+}
+
+test "each size of boat gets the same deal, counts and solution" with scenarios {
+  with_tool(() => {
+    one = run_command("2 --budget 10000 --solution").stdout
+    expect run_command("2 --budget 10000 --solution --seats 1").stdout == one
+
+    // Only the board's top differs, and it's a line longer.
+    larger = run_command("2 --budget 10000 --solution --seats {each(2..=4)}").stdout.lines()
+    expect larger[..6] == one.lines()[..6] and larger[9..] == one.lines()[8..]
+  })
+}
+
 test "typing the printed solution wins the game" with scenarios {
   with_tool(() => {
-    seed = each(1, 6, 20)
-    printed = run_command("{seed} --solution").stdout
+    (seed, seats) = (each(1, 6, 20), each(1..=4))
+    printed = run_command("{seed} --seats {seats} --solution").stdout
     moves = printed.lines().filter(line => line.contains(" to the ")).map(line => line[5..8])
-    run = run_command("{seed}", input: moves.join("\n"))
-    expect run.exit_code == 0 and run.stdout.ends_with("You won, in {moves.size} moves!\n")
+    run = run_command("{seed} --seats {seats}", input: moves.join("\n"))
+    needed = if seats == 1 { "" } else { "You needed 1 of {seats} seats.\n" }
+    expect run.exit_code == 0 and run.stdout.ends_with("You won, in {moves.size} moves!\n{needed}")
   })
 }
 
