@@ -35,13 +35,16 @@ type Tally<room> = [u8; min(room - 1, 1) * rank_slots]
 // Where a tally counts the empty seats.
 const no_rank = 0
 
+// With two Ints beside a tally, the one-seat search is about 1% slower.
+type PileRank = u32 where cards.ace <= it <= cards.king
+
 // `free` has the spots of the last card of each column, and of the boat's cards. The boat has at
 // most `room` seats.
 pub type Position<room> {
   pub readonly key: u64,
   free: u64,
-  flood: Rank,
-  ebb: Rank,
+  flood: PileRank,
+  ebb: PileRank,
   tally: Tally<room>,
   // The game that this stands for.
   pub readonly game: ProofOnly<Game>,
@@ -91,7 +94,14 @@ pub fn Position.of(game: Game) -> Position<room> {
     if room > 1 { tally[rank] = u8(aboard) }
   }
 
-  Position { key, free, flood: game.flood.rank, ebb: game.ebb.rank, tally, game: proof_only(game) }
+  Position {
+    key,
+    free,
+    flood: u32(game.flood.rank),
+    ebb: u32(game.ebb.rank),
+    tally,
+    game: proof_only(game),
+  }
 }
 
 pub inline fn Position.is_won(self) -> Bool {
@@ -336,8 +346,8 @@ pub inline fn Layout.after<room>(self, position: Position<room>, step: Step) -> 
   Position {
     key: @key_after(position, step),
     free: position.free ^ freed,
-    flood: if step.kind == :rise { ranks_above[position.flood] } else { position.flood },
-    ebb: if step.kind == :fall { ranks_below[position.ebb] } else { position.ebb },
+    flood: if step.kind == :rise { u32(ranks_above[position.flood]) } else { position.flood },
+    ebb: if step.kind == :fall { u32(ranks_below[position.ebb]) } else { position.ebb },
     tally,
     game: proof_only(after_move(position.game, step.move(position.game))),
   }
