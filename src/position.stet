@@ -15,7 +15,7 @@ part proofs/position
 
 import random
 import ./cards { Card, Rank }
-import ./rules { Game, Move, Source, Target, after_move, seats_with }
+import ./rules { Game, Move, Target, after_move, seats_with }
 import ./winning { is_worth_trying }
 
 // The columns' spots come first, each column's from the bottom up.
@@ -86,10 +86,31 @@ pub fn Position.of(game: Game) -> Position<room> {
   }
 
   var tally: Tally<room> = [0; min(room - 1, 1) * rank_slots]
-  if room > 1 { tally[no_rank] = u8(game.boat.size - game.cards_aboard()) }
+  if room > 1 { tally[no_rank] = u8(game.boat.count(card => card is none)) }
+  spec ashore = piles_key(game) ^ columns_key(game, rules.column_count)
   for rank in cards.ace..rank_slots {
+    invariant key == ashore ^ boat_key(game, rank - 1)
+    invariant every spot in 0..64 {
+      has_bit(free, spot) == (spot < first_boat_spot + rank - cards.ace and is_free(game, spot))
+    }
+
+    invariant room == 1
+      or (tally[no_rank] == seats_with(game, none)
+        and every done in cards.ace..rank { tally[done] == seats_with(game, done) })
+
     aboard = game.boat.count(card => card?.rank == rank)
-    for twins in 0..aboard { key ^= card_keys[boat][twins][rank] }
+    for twins in 0..aboard {
+      invariant key == ashore ^ boat_key(game, rank - 1) ^ twins_key(rank, twins)
+
+      proof xors_regroup(
+        ashore ^ boat_key(game, rank - 1),
+        twins_key(rank, twins),
+        number(boat, twins, rank),
+      )
+      key ^= card_keys[boat][twins][rank]
+    }
+
+    proof xors_regroup(ashore, boat_key(game, rank - 1), twins_key(rank, aboard))
     if aboard > 0 { free |= bit(boat_spot(rank)) }
     if room > 1 { tally[rank] = u8(aboard) }
   }
@@ -107,6 +128,10 @@ pub fn Position.of(game: Game) -> Position<room> {
 pub inline fn Position.is_won(self) -> Bool {
   claim result == rules.is_cleared(@game)
 
+  prove every card in @game.boat { card is none or @free != 0 } by {
+    if card is some(aboard) { prove has_bit(@free, boat_spot(aboard.rank)) }
+  }
+
   @free == 0
 }
 
@@ -122,12 +147,16 @@ pub table Kind | to: Target {
 
 pub data Step { kind: Kind, from: Spot }
 
-pub fn Step.move(self, game: Game) -> Move { Move { from: source_at(game, @from), to: @kind.to } }
+// Of twins, it moves the one in the first seat.
+pub fn Step.move(self, game: Game) -> Move {
+  claim result == move_of(game, self)
 
-// Of twins, it's the one in the first seat.
-fn source_at(game: Game, spot: Spot) -> Source {
-  if spot < first_boat_spot { return :column(spot / rules.column_height) }
-  :seat(game.seat_of(spot - first_boat_spot + cards.ace) else panic("a step has a card"))
+  if @from < first_boat_spot {
+    return Move { from: :column(@from / rules.column_height), to: @kind.to }
+  }
+
+  seat = game.boat.find_where(card => card?.rank == @from - first_boat_spot + cards.ace)
+  Move { from: :seat(seat else panic("a step has a card")), to: @kind.to }
 }
 
 const rank_slots = cards.king + 1
@@ -246,7 +275,10 @@ pub inline fn Layout.steps<room>(self, position: Position<room>, kind: Kind) -> 
     has_bit(position.free & wanted, from) == is_step(position.game, Step { kind, from })
   } by {
     both_have_bit(position.free, wanted, from)
-    if is_free(position.game, from) { free_card_is_known(self, position.game, from) }
+    if is_free(position.game, from) {
+      free_card_is_known(self, position.game, from)
+      if kind == :stow { stow_is_known(self, position.game, from) }
+    }
   }
 
   Steps { kind, spots: position.free & wanted }
@@ -255,6 +287,10 @@ pub inline fn Layout.steps<room>(self, position: Position<room>, kind: Kind) -> 
 // `blockers` are the spots that lie right on a wanted card. Each empty seat reaches one spot
 // higher.
 inline fn Position.worth_stowing(self, blockers: u64) -> u64 {
+  claim every spot in 0..64 {
+    has_bit(result, spot) == is_within_reach(blockers, spot, seats_with(@game, none))
+  }
+
   if room == 1 {
     proof boat_is_empty(@free, @game)
 
@@ -264,7 +300,15 @@ inline fn Position.worth_stowing(self, blockers: u64) -> u64 {
   }
 
   var spots: u64 = 0
-  for _ in 0..Int(@tally[no_rank]) { spots = blockers | ((spots <<% 1) & upper_spots) }
+  for seats in 0..Int(@tally[no_rank]) {
+    invariant every spot in 0..64 {
+      has_bit(spots, spot) == is_within_reach(blockers, spot, seats)
+    }
+
+    proof reach_grows(blockers, spots, seats)
+    spots = blockers | ((spots <<% 1) & upper_spots)
+  }
+
   spots
 }
 
@@ -321,13 +365,16 @@ pub inline fn Layout.first_key<room>(self, position: Position<room>, kind: Kind)
 pub inline fn Layout.after<room>(self, position: Position<room>, step: Step) -> Position<room> {
   proved require @fits(position.game) and is_step(position.game, step)
   claim result.key == @key_after(position, step)
-  claim result.game == after_move(position.game, step.move(position.game)) and @fits(result.game)
+  claim result.game == after_move(position.game, move_of(position.game, step))
+    and @fits(result.game)
 
   proof {
     step_moves_its_card(position.game, step)
+    twins_are_counted(self, position, step)
+    winning.seats_follow(position.game, move_of(position.game, step))
     key_follows(self, position, step)
     free_spots_follow(self, position, step)
-    layout_still_fits(self, position.game, step.move(position.game))
+    layout_still_fits(self, position.game, move_of(position.game, step))
   }
 
   rank = @ranks[step.from]
@@ -349,7 +396,7 @@ pub inline fn Layout.after<room>(self, position: Position<room>, step: Step) -> 
     flood: if step.kind == :rise { u32(ranks_above[position.flood]) } else { position.flood },
     ebb: if step.kind == :fall { u32(ranks_below[position.ebb]) } else { position.ebb },
     tally,
-    game: proof_only(after_move(position.game, step.move(position.game))),
+    game: proof_only(after_move(position.game, move_of(position.game, step))),
   }
 }
 
@@ -488,11 +535,21 @@ spec fn lying_at(game: Game, spot: Spot) -> Lying? {
   Lying { rank: card.rank, rank_under: if depth > 0 { column[depth - 1].rank } else { none } }
 }
 
+pub spec fn move_of(game: Game, step: Step) -> Move {
+  to = step.kind.to
+  if step.from < first_boat_spot {
+    return Move { from: :column(step.from / rules.column_height), to }
+  }
+
+  seat = game.boat.find_where(card => card?.rank == step.from - first_boat_spot + cards.ace)
+  Move { from: :seat(seat else 0), to }
+}
+
 // The card at its spot is free, and is one that a move of its kind takes.
 pub spec fn is_step(game: Game, step: Step) -> Bool {
   opaque
 
-  claim if result { rules.is_legal(game, step.move(game)) }
+  claim if result { rules.is_legal(game, move_of(game, step)) }
 
   rank = lying_at(game, step.from)?.rank else return false
   (above, below) = (cards.rank_above(game.flood.rank), cards.rank_below(game.ebb.rank))
@@ -501,16 +558,17 @@ pub spec fn is_step(game: Game, step: Step) -> Bool {
     :fall => rank == below
     :level_flood => rank == game.flood.rank
     :level_ebb => rank == game.ebb.rank
-    :stow => is_worth_trying(game, step.move(game))
+    :stow => is_worth_trying(game, move_of(game, step))
   }
 }
 
-// There's a step for every move that's worth trying.
+// There's a step for every move that's worth trying, or for the same move of its card's twin.
 pub spec fn step_for(game: Game, move: Move) -> Step {
   opaque
 
   require is_worth_trying(game, move)
-  claim is_step(game, result) and result.move(game) == move
+  claim is_step(game, result)
+  claim winning.are_alike(after_move(game, move), after_move(game, move_of(game, result)))
 
   rank = rules.moved_card(game, move)?.rank else never
   from = match move.from {
@@ -524,5 +582,9 @@ pub spec fn step_for(game: Game, move: Move) -> Step {
     :boat => :stow
   }
 
-  Step { kind, from }
+  step = Step { kind, from }
+  prove is_free(game, from) and lying_at(game, from)?.rank == rank
+  prove rules.moved_card(game, move_of(game, step))?.rank == rank
+  proof winning.moves_keep_alike(game, game, move, move_of(game, step))
+  step
 }

@@ -35,6 +35,10 @@ pub fn Game.shuffled(seed: u64) -> Game {
 // Returns the same game, with empty seats added to its boat.
 pub fn Game.with_seats(self, seats: SeatCount) -> Game {
   require seats >= @boat.size
+  claim result.boat.size == seats and Game { ..result, boat: @boat } == self
+  claim every seat, card in result.boat {
+    card == if seat < @boat.size { @boat[seat] } else { none }
+  }
 
   Game { ..self, boat: @boat + List.filled(seats - @boat.size, none) }
 }
@@ -46,9 +50,6 @@ pub fn Game.card_at(self, source: Source) -> Card? {
     :seat(seat) => try @boat.get(seat)
   }
 }
-
-// Returns the first seat whose card has that rank.
-pub fn Game.seat_of(self, rank: Rank) -> Int? { @boat.find_where(card => card?.rank == rank) }
 
 pub fn Game.flood_ranks(self) -> [Rank; 2] { [@flood.rank, cards.rank_above(@flood.rank)] }
 

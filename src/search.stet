@@ -6,7 +6,7 @@ part proofs/search
 
 import ./buckets
 import ./dead_ends { DeadEnds }
-import ./position { Kind, Layout, Position, Step, is_step, key_from_scratch, step_for }
+import ./position { Kind, Layout, Position, Step, is_step, key_from_scratch, move_of, step_for }
 import ./rules { Game, Move, after_move }
 import ./win { Win }
 import ./winning
@@ -51,6 +51,15 @@ pub fn Solver.forget(edit self) {
   @is_fresh = true
 }
 
+// A game that's lost with one boat may be won with another, and has the same key.
+fn Solver.use_boat(edit self, seats: rules.SeatCount) {
+  claim @seats == seats
+  claim if seats == old @seats { identical(self, old self) } else { @remembers_nothing() }
+
+  if seats != @seats { @forget() }
+  @seats = seats
+}
+
 // Examines at most `budget` positions. The dead ends that it finds are kept for later searches,
 // until one has another size of boat.
 pub fn Solver.solve(edit self, game: Game, budget: Int) -> Verdict {
@@ -76,9 +85,7 @@ pub fn Solver.solve(edit self, game: Game, budget: Int) -> Verdict {
   claim never uses DeadEnds.has except [Solver.recalls]
   claim never uses DeadEnds.record except [Solver.remember]
 
-  // A game that's lost with one boat may be won with another, and has the same key.
-  if game.boat.size != @seats { @forget() }
-  @seats = game.boat.size
+  @use_boat(game.boat.size)
   @is_fresh = false
   @layout = Layout.of(game)
   @budget = budget
@@ -103,9 +110,13 @@ pub fn Solver.solve(edit self, game: Game, budget: Int) -> Verdict {
 fn Solver.winning_moves(self, game: Game) -> List<Move> {
   proved require @has_line_for(game)
   claim result == moves_of(game, @line[..@line_size])
+  claim Game.play never failed
 
   var reached = game, moves = List<Move>()
-  for step in reverse @line[..@line_size] {
+  for at, step in reverse @line[..@line_size] {
+    invariant moves + moves_of(reached, @line[..at]) == moves_of(game, @line[..@line_size])
+    invariant rules.wins(reached, moves_of(reached, @line[..at]))
+
     move = (step else panic("the line has no gaps")).move(reached)
     reached.play(move) catch _ { panic("the search broke the rules") }
     moves.push(move)
@@ -116,8 +127,9 @@ fn Solver.winning_moves(self, game: Game) -> List<Move> {
 
 simd fn Solver.explore<room>(edit self, position: Position<room>) -> Outcome {
   proved require not @is_fresh and @layout.fits(position.game) and @line_size == 0
+  proved require position.game.boat.size == @seats
   claim never allocates
-  claim @budget == old @budget and @layout == old @layout and not @is_fresh
+  claim @budget == old @budget and @seats == old @seats and @layout == old @layout and not @is_fresh
   claim @examined >= old @examined
   claim if old @examined <= @budget { @examined <= @budget }
 
@@ -165,7 +177,8 @@ simd fn Solver.explore<room>(edit self, position: Position<room>) -> Outcome {
 // Returns :dead_end if every step of that kind leads to one.
 inline fn Solver.try_steps<room>(edit self, position: Position<room>, kind: Kind) -> Outcome {
   proved require not @is_fresh and @layout.fits(position.game) and @line_size == 0
-  claim @budget == old @budget and @layout == old @layout and not @is_fresh
+  proved require position.game.boat.size == @seats
+  claim @budget == old @budget and @seats == old @seats and @layout == old @layout and not @is_fresh
   claim @examined >= old @examined
   claim if old @examined <= @budget { @examined <= @budget }
   claim result == :cut_short or Solver.explore never returned :cut_short
@@ -202,8 +215,8 @@ inline fn Solver.try_steps<room>(edit self, position: Position<room>, kind: Kind
 
 // The line never outgrows its array.
 inline fn Solver.add_to_line(edit self, step: Step, _game: ProofOnly<Game>) {
-  proved require rules.is_legal(_game, step.move(_game))
-    and @has_line_for(after_move(_game, step.move(_game)))
+  proved require rules.is_legal(_game, move_of(_game, step))
+    and @has_line_for(after_move(_game, move_of(_game, step)))
   claim never panics
   claim @has_line_for(_game)
   claim identical(self, Solver { ..old self, line: @line, line_size: @line_size })
@@ -214,7 +227,7 @@ inline fn Solver.add_to_line(edit self, step: Step, _game: ProofOnly<Game>) {
 
 // Looks a game up by its key. The game itself is only for proofs.
 inline fn Solver.recalls(edit self, key: u64, _game: ProofOnly<Game>) -> Bool {
-  proved require not @is_fresh and key == key_from_scratch(_game)
+  proved require not @is_fresh and key == key_from_scratch(_game) and _game.boat.size == @seats
   claim result == (old @dead_ends).holds(key) and @dead_ends.has_same_buckets(old @dead_ends)
   claim identical(self, Solver { ..old self, dead_ends: @dead_ends })
 
@@ -223,7 +236,8 @@ inline fn Solver.recalls(edit self, key: u64, _game: ProofOnly<Game>) -> Bool {
 
 // Records a dead end that took that many positions to establish.
 inline fn Solver.remember(edit self, key: u64, _game: ProofOnly<Game>, examined: Int) {
-  proved require not @is_fresh and examined >= 1 and key == key_from_scratch(_game)
+  proved require not @is_fresh and key == key_from_scratch(_game) and _game.boat.size == @seats
+  proved require examined >= 1
   claim @dead_ends.holds(key)
   claim identical(self, Solver { ..old self, dead_ends: @dead_ends })
   claim before DeadEnds.record(_, recorded, work) {

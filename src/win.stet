@@ -32,6 +32,7 @@ pub fn Win.with_seats(self, seats: SeatCount) -> Win {
   claim result.game == @game.with_seats(seats) and result.moves == @moves
   claim Win.of never returned none
 
+  proof more_seats_lose_no_win(@game, @game.with_seats(seats), @moves)
   Win.of(@game.with_seats(seats), @moves) else panic("more seats lose no win")
 }
 
@@ -75,4 +76,16 @@ fn reseated(moves: [Move], model: Game, game: Game) -> List<Move> {
   }
 
   followed
+}
+
+// The moves never use the other seats.
+proof fn more_seats_lose_no_win(one: Game, larger: Game, moves: [Move]) {
+  require wins(one, moves), one.boat.size == 1, larger.boat[0] == one.boat[0]
+  require (larger.columns, larger.flood, larger.ebb) == (one.columns, one.flood, one.ebb)
+  require every seat in 1..larger.boat.size { larger.boat[seat] is none }
+  decreases moves.size
+  claim wins(larger, moves)
+
+  move = moves.first() else return
+  more_seats_lose_no_win(rules.after_move(one, move), rules.after_move(larger, move), moves[1..])
 }

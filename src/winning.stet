@@ -1,6 +1,10 @@
 // What it means that a game can be won, and why the search needn't try every move to the boat.
 // This is all proof, and none of it is built.
-import ./rules { ColumnIndex, Game, Move, after_move, is_cleared, is_legal, seats_with, wins }
+import ./cards { Rank }
+import ./rules {
+  ColumnIndex, Game, Move, after_move, first_empty_seat, is_cleared, is_legal, moved_card,
+  seats_with, wins,
+}
 
 pub spec fn can_be_won(game: Game) -> Bool {
   opaque
@@ -47,38 +51,138 @@ pub proof fn no_win_is_lost(game: Game) {
     if is_worth_trying(game, move) { not can_be_won(after_move(game, move)) }
   }
 
+  decreases most_moves(game)
   claim not can_be_won(game)
 
   prove every move: Move {
     if is_legal(game, move) { not can_be_won(after_move(game, move)) }
   } by {
-    if not is_worth_trying(game, move) { idle_stow_loses(game, move) }
+    if not is_worth_trying(game, move) {
+      idle_stow_gains_nothing(game, move)
+      no_win_is_lost(after_move(game, move))
+    }
   }
 }
 
-proof fn idle_stow_loses(game: Game, stow: Move) {
+proof fn idle_stow_gains_nothing(game: Game, stow: Move) {
   require is_legal(game, stow), not is_worth_trying(game, stow)
   require every move: Move {
     if is_worth_trying(game, move) { not can_be_won(after_move(game, move)) }
   }
 
-  claim not can_be_won(after_move(game, stow))
-
-  stowed = after_move(game, stow)
-  prove every next: Move {
-    if is_legal(stowed, next) { not can_be_won(after_move(stowed, next)) }
+  spec stowed = after_move(game, stow)
+  claim not is_cleared(stowed)
+  claim every next: Move {
+    if is_worth_trying(stowed, next) { not can_be_won(after_move(stowed, next)) }
   } by {
-    if next.from is :seat(_) {
+    if next.from is :seat(seat) and first_empty_seat(game) == seat {
       // The card could have gone straight to that pile.
       straight = Move { from: stow.from, to: next.to }
       prove is_worth_trying(game, straight)
-        and after_move(game, straight) == after_move(stowed, next)
+      prove after_move(game, straight) == after_move(stowed, next)
     } else {
-      // The other column's card could have gone first.
+      // The other card could have gone first.
+      other_card_can_go_first(game, stow, next)
       first = after_move(game, next)
-      prove is_worth_trying(game, next)
-        and is_legal(first, stow)
-        and after_move(first, stow) == after_move(stowed, next)
+      prove not can_be_won(first)
+      prove not can_be_won(after_move(first, stow))
+      if can_be_won(after_move(stowed, next)) {
+        seats_make_no_difference(after_move(stowed, next), after_move(first, stow))
+      }
     }
+  }
+}
+
+proof fn other_card_can_go_first(game: Game, stow: Move, next: Move) {
+  spec stowed = after_move(game, stow)
+  spec first = after_move(game, next)
+
+  require is_legal(game, stow), not is_worth_trying(game, stow), is_worth_trying(stowed, next)
+  require not (next.from is :seat(seat) and first_empty_seat(game) == seat)
+
+  claim is_worth_trying(game, next) and is_legal(first, stow)
+  claim are_alike(after_move(stowed, next), after_move(first, stow))
+
+  seats_follow(game, stow)
+  seats_follow(stowed, next)
+  if stow.from is :column(index) {
+    prove every on_top in 0..rules.max_seats {
+      is_wanted(stowed, index, on_top) == is_wanted(game, index, on_top + 1)
+    }
+  }
+
+  prove next.from != stow.from
+  prove moved_card(game, next) == moved_card(stowed, next)
+  prove is_legal(game, next)
+  seats_follow(game, next)
+  prove moved_card(first, stow) == moved_card(game, stow)
+  prove is_legal(first, stow)
+  seats_follow(first, stow)
+}
+
+// They differ at most in suits and in the order of their seats.
+pub spec fn are_alike(one: Game, other: Game) -> Bool {
+  one.columns == other.columns
+    and one.flood.rank == other.flood.rank
+    and one.ebb.rank == other.ebb.rank
+    and every rank: Rank? { seats_with(one, rank) == seats_with(other, rank) }
+}
+
+pub proof fn seats_make_no_difference(one: Game, other: Game) {
+  require are_alike(one, other), can_be_won(one)
+  decreases most_moves(one)
+  claim can_be_won(other)
+
+  if is_cleared(one) {
+    prove every card in other.boat { card is none } by {
+      prove seats_with(one, card?.rank) == seats_with(other, card?.rank)
+    }
+
+    return
+  }
+
+  prove every move: Move {
+    if is_legal(one, move) and can_be_won(after_move(one, move)) { can_be_won(other) }
+  } by {
+    rank = moved_card(one, move)?.rank
+    prove seats_with(one, rank) == seats_with(other, rank)
+    prove if move.from is :seat(_) { seats_with(one, rank) > 0 }
+    same = like_move(one, other, move)
+    moves_keep_alike(one, other, move, same)
+    seats_make_no_difference(after_move(one, move), after_move(other, same))
+  }
+}
+
+// The move in the other game that takes a card of the same rank to the same place.
+spec fn like_move(one: Game, other: Game, move: Move) -> Move {
+  :seat(_) = move.from else return move
+  seat = other.boat.find_where(card => card?.rank == moved_card(one, move)?.rank) else return move
+  Move { from: :seat(seat), to: move.to }
+}
+
+pub proof fn moves_keep_alike(one: Game, other: Game, move: Move, same: Move) {
+  require are_alike(one, other), is_legal(one, move), same.to == move.to
+  require same.from == move.from or (same.from is :seat(_) and move.from is :seat(_))
+  require moved_card(one, move)?.rank == moved_card(other, same)?.rank
+  claim is_legal(other, same) and are_alike(after_move(one, move), after_move(other, same))
+
+  seats_follow(one, move)
+  prove seats_with(one, none) == seats_with(other, none)
+  prove is_legal(other, same)
+  seats_follow(other, same)
+}
+
+// What a move does to the numbers of cards aboard.
+pub proof fn seats_follow(game: Game, move: Move) {
+  require is_legal(game, move)
+
+  spec later = after_move(game, move)
+  spec moved = moved_card(game, move)?.rank
+  claim later.boat.size == game.boat.size
+  claim every rank: Rank? {
+    change = Int(rank == moved) - Int(rank is none)
+    seats_with(later, rank)
+      == seats_with(game, rank)
+        + (if move.to == :boat { change } else if move.from is :seat(_) { -change } else { 0 })
   }
 }

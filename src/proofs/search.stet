@@ -2,7 +2,7 @@
 part of search
 
 spec fn fails_to_win(game: Game, step: Step) -> Bool {
-  not is_step(game, step) or not winning.can_be_won(after_move(game, step.move(game)))
+  not is_step(game, step) or not winning.can_be_won(after_move(game, move_of(game, step)))
 }
 
 proof fn no_step_wins(game: Game) {
@@ -18,6 +18,12 @@ proof fn no_step_wins(game: Game) {
   } by {
     step = step_for(game, move)
     prove fails_to_win(game, Step { kind: step.kind, from: step.from })
+    if winning.can_be_won(after_move(game, move)) {
+      winning.seats_make_no_difference(
+        after_move(game, move),
+        after_move(game, move_of(game, step)),
+      )
+    }
   }
 
   winning.no_win_is_lost(game)
@@ -37,5 +43,5 @@ spec fn has_no_gaps(line: [Step?]) -> Bool {
 spec fn moves_of(game: Game, line: [Step?]) -> [Move] {
   if line.is_empty() { return [] }
   step = line[line.size - 1] else return []
-  [step.move(game)] + moves_of(after_move(game, step.move(game)), line[..line.size - 1])
+  [move_of(game, step)] + moves_of(after_move(game, move_of(game, step)), line[..line.size - 1])
 }
