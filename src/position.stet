@@ -305,7 +305,6 @@ inline fn Position.worth_stowing(self, blockers: u64) -> u64 {
       has_bit(spots, spot) == is_within_reach(blockers, spot, seats)
     }
 
-    proof reach_grows(blockers, spots, seats)
     spots = blockers | ((spots <<% 1) & upper_spots)
   }
 

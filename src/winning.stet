@@ -78,14 +78,14 @@ proof fn idle_stow_gains_nothing(game: Game, stow: Move) {
     if next.from is :seat(seat) and first_empty_seat(game) == seat {
       // The card could have gone straight to that pile.
       straight = Move { from: stow.from, to: next.to }
+
+      // That's a move worth trying, and has the same result.
       prove is_worth_trying(game, straight)
-      prove after_move(game, straight) == after_move(stowed, next)
+        and after_move(game, straight) == after_move(stowed, next)
     } else {
       // The other card could have gone first.
       other_card_can_go_first(game, stow, next)
       first = after_move(game, next)
-      prove not can_be_won(first)
-      prove not can_be_won(after_move(first, stow))
       if can_be_won(after_move(stowed, next)) {
         seats_make_no_difference(after_move(stowed, next), after_move(first, stow))
       }
@@ -105,18 +105,12 @@ proof fn other_card_can_go_first(game: Game, stow: Move, next: Move) {
 
   seats_follow(game, stow)
   seats_follow(stowed, next)
-  if stow.from is :column(index) {
-    prove every on_top in 0..rules.max_seats {
-      is_wanted(stowed, index, on_top) == is_wanted(game, index, on_top + 1)
-    }
-  }
 
+  // If this column had a wanted card within reach, the stow would have been worth trying.
   prove next.from != stow.from
   prove moved_card(game, next) == moved_card(stowed, next)
-  prove is_legal(game, next)
   seats_follow(game, next)
   prove moved_card(first, stow) == moved_card(game, stow)
-  prove is_legal(first, stow)
   seats_follow(first, stow)
 }
 
@@ -166,9 +160,6 @@ pub proof fn moves_keep_alike(one: Game, other: Game, move: Move, same: Move) {
   require moved_card(one, move)?.rank == moved_card(other, same)?.rank
   claim is_legal(other, same) and are_alike(after_move(one, move), after_move(other, same))
 
-  seats_follow(one, move)
-  prove seats_with(one, none) == seats_with(other, none)
-  prove is_legal(other, same)
   seats_follow(other, same)
 }
 

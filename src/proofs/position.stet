@@ -46,8 +46,6 @@ proof fn boat_is_empty(free: u64, game: Game) {
   require are_free_spots(free, game), game.boat.size == 1
   claim seats_with(game, none) == Int(free < bit(first_boat_spot))
 
-  if game.boat[0] is some(card) { prove has_bit(free, boat_spot(card.rank)) }
-
   prove (free < bit(first_boat_spot)) == every spot in 50..64 { not has_bit(free, spot) } by bits
 }
 
@@ -69,23 +67,6 @@ spec fn is_within_reach(blockers: u64, spot: Spot, seats: Int) -> Bool {
         and is_within_reach(blockers, spot - 1, seats - 1)))
 }
 
-proof fn reach_grows(blockers: u64, spots: u64, seats: Int) {
-  require seats >= 0
-  require every spot in 0..64 {
-    has_bit(spots, spot) == is_within_reach(blockers, spot, seats)
-  }
-
-  spec grown = blockers | ((spots <<% 1) & upper_spots)
-  claim every spot in 0..64 {
-    has_bit(grown, spot) == is_within_reach(blockers, spot, seats + 1)
-  } by {
-    prove has_bit(grown, spot)
-      == (has_bit(blockers, spot)
-        or (spot > 0 and has_bit(upper_spots, spot) and has_bit(spots, spot - 1))) by bits
-    prove has_bit(upper_spots, spot) == (spot < 50 and spot % 5 > 0) by bits
-  }
-}
-
 proof fn reach_is_known(
   layout: Layout,
   game: Game,
@@ -103,11 +84,7 @@ proof fn reach_is_known(
 
   if seats == 0 { return }
   spot = column_spot(index, depth)
-  prove lying_at(game, spot) is not none
   prove layout.has_at(spot, lying_at(game, spot))
-  prove layout.has_marks(spot, lying_at(game, spot), game.flood.rank)
-  prove layout.has_marks(spot, lying_at(game, spot), game.ebb.rank)
-  prove has_bit(blockers, spot) == winning.is_wanted(game, index, above + 1)
   if depth > 0 { reach_is_known(layout, game, index, depth - 1, seats - 1) }
 }
 
@@ -118,7 +95,6 @@ proof fn stow_is_known(layout: Layout, game: Game, from: Spot) {
   claim is_within_reach(blockers, from, seats_with(game, none))
     == is_step(game, Step { kind: :stow, from })
 
-  free_card_is_known(layout, game, from)
   if from < first_boat_spot {
     reach_is_known(
       layout,
@@ -141,10 +117,6 @@ proof fn twins_are_counted<room>(layout: Layout, position: Position<room>, step:
   claim layout.twins(position, step) == twins_of(position.game, step)
   claim 0 <= twins_of(position.game, step) < rules.max_seats
   claim layout.ranks[step.from] == lying_at(position.game, step.from)?.rank
-
-  step_moves_its_card(position.game, step)
-  free_card_is_known(layout, position.game, step.from)
-  winning.seats_follow(position.game, move_of(position.game, step))
 }
 
 proof fn step_moves_its_card(game: Game, step: Step) {

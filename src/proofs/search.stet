@@ -17,7 +17,6 @@ proof fn no_step_wins(game: Game) {
     if winning.is_worth_trying(game, move) { not winning.can_be_won(after_move(game, move)) }
   } by {
     step = step_for(game, move)
-    prove fails_to_win(game, Step { kind: step.kind, from: step.from })
     if winning.can_be_won(after_move(game, move)) {
       winning.seats_make_no_difference(
         after_move(game, move),
