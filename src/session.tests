@@ -1,4 +1,5 @@
-import ./samples { from_boat, from_column, game_of, played, spade }
+import random
+import ./samples { from_boat, from_column, game_of, played, spade, tight_game }
 
 // The 7 has to go in the boat.
 fn new_session(seats: rules.SeatCount = 1) -> Session {
@@ -178,4 +179,26 @@ test "a hint gives a move, or how many to undo" {
   _ = session.respond("1b")
   expect session.respond("h")
     == "The search ran out of budget. Ask again to go on, or undo 1 to be sure."
+}
+
+test "after any moves, doing what the hints print wins the game" (seed: u64) {
+  seats = each(1..=4)
+  var solver = Solver.new(8), generator = random.new(seed)
+  :won(win) = solver.solve(tight_game(seed), 10_000) else return
+  var session = Session.new(win.with_seats(seats), solver, 10_000, :plain)
+  for _ in 0..generator.below(10) {
+    move = generator.choice(session.game.legal_moves()) else break
+    _ = session.respond(typed(move, seats))
+  }
+
+  if session.respond("hint").cut_text("After ").1 is some(advice) {
+    _ = session.respond(advice.cut(',').0)
+  }
+
+  while not session.is_over() {
+    made = session.history.size
+    advice = session.respond("hint").strip_prefix("Play ") else panic("the win was lost")
+    _ = session.respond(advice.cut(',').0)
+    expect session.history.size == made + 1
+  }
 }

@@ -1,6 +1,6 @@
 #!/usr/bin/env python3
-# Looks at the memory of the built program, $PROGRAM, while it waits for its first move: how much
-# it has ever used, and how its table lies on cache lines.
+# Looks at the memory of the built program, $PROGRAM, while it waits for a move: how much it has
+# ever used, and how its table lies on cache lines.
 import contextlib
 import os
 import re
@@ -26,28 +26,41 @@ def check(is_true, problem):
 
 
 @contextlib.contextmanager
-def dealt(*args):
+def dealt(*args, typed="", until="Type a move"):
     """Gives the program's folder in /proc and what it printed. It quits at the end of its input."""
     command = [os.environ["PROGRAM"], *args]
     with subprocess.Popen(command, stdin=subprocess.PIPE, stdout=subprocess.PIPE) as program:
+        program.stdin.write(typed.encode())
+        program.stdin.flush()
         printed = b""
-        while b"Type a move" not in printed:
+        while until.encode() not in printed:
             line = program.stdout.readline()
-            check(line, f"{args} ended before its first move")
+            check(line, f"{args} ended before it printed {until!r}")
             printed += line
         yield f"/proc/{program.pid}", printed.decode()
 
 
-def peak_bytes(budget):
+def peak_of(proc):
+    with open(f"{proc}/status") as status:
+        return 1024 * int(re.search(r"VmHWM:\s*(\d+) kB", status.read())[1])
+
+
+def peak_in_dealing(budget):
     with dealt("227", "--budget", str(budget)) as (proc, printed):
         check(f"ran out ({budget:,} positions" in printed, f"the budget wasn't used: {printed}")
-        with open(f"{proc}/status") as status:
-            return 1024 * int(re.search(r"VmHWM:\s*(\d+) kB", status.read())[1])
+        return peak_of(proc)
 
 
-def check_memory_is_flat():
+def peak_in_a_hint(budget):
+    typed = "7b 9b 5b\nhint\n"
+    args = ("28", "--seats", "4", "--budget", str(budget))
+    with dealt(*args, typed=typed, until="The search ran out of budget") as (proc, _):
+        return peak_of(proc)
+
+
+def check_memory_is_flat(peak_bytes, short_budget):
     # A million positions already touch every page of the table. Runs can differ by one huge page.
-    short, long = peak_bytes(1_000_000), peak_bytes(40_000_000)
+    short, long = peak_bytes(short_budget), peak_bytes(40_000_000)
     check(long <= short + 3 * MIB, f"the peak grew from {short:,} to {long:,} bytes")
     check(long <= 2 * TABLE_BYTES, f"the peak was {long:,} bytes")
 
@@ -103,5 +116,6 @@ def check_buckets_fill_cache_lines():
 
 if not os.path.exists("/proc/self/status"):
     skip("it needs Linux's /proc")
-check_memory_is_flat()
+check_memory_is_flat(peak_in_dealing, 1_000_000)
+check_memory_is_flat(peak_in_a_hint, 2_000_000)  # Deal 28 itself needs nearly that.
 check_buckets_fill_cache_lines()
