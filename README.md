@@ -5,6 +5,7 @@ A patience game for the terminal that solves each shuffle before it offers it. I
     stet build                        # writes tmp/main
     tmp/main                          # play a random deal
     tmp/main 6                        # play deal 6
+    tmp/main 6 --seats 3              # play it with room in the boat for three cards
     tmp/main 6 --solution             # print it with its winning moves
     tmp/main 37 --budget 30000000     # search harder before passing a shuffle over
 
@@ -28,13 +29,25 @@ Clear the columns and the boat. Only the last card of a column is free, and suit
 
 Type `8f`, `10e` or `1b` to move a column's card, and `bf` or `be` to move the boat's. The letters under the columns show what the piles would take. There are also `undo`, `restart`, `hint`, `solution`, `help` and `quit`. Don't play every matching rank that you can: the other pile may need one to get past.
 
+### A bigger boat
+
+`--seats` gives the boat up to four seats, w, x, y and z, for an easier game of the same deal.
+
+     Flood    ↑         Ebb     ↓  Boat:    w     x     y
+       4♥  4 or 5        A♦  A or K        5♣    2♣    A♣
+                                            f           e
+
+`1b` puts a card in the first empty seat, and `wf`, `ye` or just `y` plays a seat's card. `b` still works while there's only one aboard. Hints judge the game with your boat, and a win says how many seats you needed, so that you can try the deal again with fewer.
+
+A larger boat has many more positions to search, so an early hint is likelier to run out of budget. After a few random opening moves, about 1 in 70 did with two seats, and 1 in 8 with four. It then says so, and how many moves to undo to be sure.
+
 ## The dealer
 
-It searches depth first, for up to 8 million positions. A shuffle that's lost, or that uses up the budget, is passed over for the next seed. Of the first 300 shuffles, 239 are offered, 53 are lost and 8 run out of budget.
+It solves with one seat, whatever your boat. It searches depth first, for up to 8 million positions. A shuffle that's lost, or that uses up the budget, is passed over for the next seed. Of the first 300 shuffles, 239 are offered, 53 are lost and 8 run out of budget.
 
 Dead ends go in a table of 8 MiB, under their Zobrist keys. A bucket is eight entries in 64 bytes, and an entry is 40 bits of the key and 24 bits of *work*: the number of positions that were examined to establish it, up to 16,777,215.
 
-Most of a search's time is spent waiting for memory. So a byte of each entry's key is also kept in 1 MiB of tags, which settle most lookups of new positions, and a new dead end waits in a queue of eight while its bucket is fetched. Neither changes an answer. On one core of a busy Xeon server it examined about 12 million positions a second, over twice as many as before it was tuned, and stayed under 12 MB through a search of 39 million. test/load.sh is the load that it was tuned on.
+Most of a search's time is spent waiting for memory. So a byte of each entry's key is also kept in 1 MiB of tags, which settle most lookups of new positions, and a new dead end waits in a queue of eight while its bucket is fetched. Neither changes an answer. On one core of a busy Xeon server it examined about 12 million positions a second, over twice as many as before it was tuned, and stayed under 12 MB through a search of 39 million. test/load.sh is the load that it was tuned on. A hint with four seats examines about 4 million a second.
 
 | In src/ | What it has |
 |-|-|
@@ -48,18 +61,19 @@ Most of a search's time is spent waiting for memory. So a byte of each entry's k
 
 ## How sure it is
 
-**Proved,** about the code that runs
-- The game takes every legal move and no other. A move shifts just that card, and a refused one changes nothing.
+**Proved,** about the code that runs, and for every size of boat
+- The game takes every legal move and no other. A move shifts just that card, and a refused one changes nothing. A card that goes to the boat takes the first empty seat, and the boat keeps its size.
 - Every offered deal can be won: on its seed's shuffle, each of its moves is legal in its turn, and they leave no card. The program replays each line that the search finds, and it's proved both that the replay is right and that the line passes. So a key collision can't make a false win.
+- The moves that win a deal with one seat also win it with more.
 - A hinted move is legal, and leaves a game that can be won.
 - A hint asks you to undo no more moves than you have to, unless it reports that its budget ran out, or a lookup misled it.
 - The running key always equals the one computed from scratch, and so does each key that the search looks up or records.
 - A lookup finds just the keys in its bucket, going by their top 40 bits. A key is found once it has been recorded, until its entry is given up or the table is cleared. Recording it adds no other key, except those that collide with it.
 - Recording a dead end replaces just one entry, and none in that bucket took less work.
 - The tags and the queue never change an answer: it's the one that the buckets would give with nothing waiting.
-- Clearing the table forgets everything, and the dealer starts each shuffle's search with an empty table.
+- Clearing the table forgets everything, and the dealer starts each shuffle's search with an empty table. The table is also emptied whenever a search has another size of boat than the last.
 - A search that reaches a position that it has no budget for ends as cut short, and records no dead end from then on. Its count of positions never passes the budget.
-- Leaving out some moves to the boat loses no win. A position that a search reports or records as a dead end can't be won, unless one of that search's lookups found a position that can be.
+- Leaving out some moves to the boat loses no win, and nor does ignoring which seat a card is in. A position that a search reports or records as a dead end can't be won, unless one of that search's lookups found a position that can be.
 - The search allocates nothing as it explores, and its line never outgrows its array.
 
 **Where the proofs stop**
@@ -68,10 +82,10 @@ Most of a search's time is spent waiting for memory. So a byte of each entry's k
 - The proofs take the shuffle and the Zobrist numbers as they are, and say nothing of how random they are.
 
 **Only tested**
-- That the same seed and budget give the same deal, beyond the empty table that each search starts with.
+- That the same seed and budget give the same deal, beyond the empty table that each search starts with, and that `--seats` doesn't change it.
 - That the dealer offers the first shuffle that the search wins, and gives the right reason for each that it passes over.
-- That the search gives the same verdicts, moves and counts as a plain version with a plain table. That covers the order of its moves, and that a dead end's work is the number of positions examined for it. There's also a test with a line of 70 moves, the longest that the search needs, and one whose work passes the cap.
-- That the built program's peak memory is under 16 MiB, and within 3 MiB at a budget of 40 million of what it is at one million, and that each bucket fills one cache line. test/memory.py looks at both through Linux's /proc, before the first move, so it doesn't cover hints.
-- That ten million positions take at most ten seconds. The speed given above was measured by hand.
-- That a hint gives a move when the search finds one, and that undoing as many moves as it says is enough.
-- The shuffle, and all that's typed and shown, including the printed solution and the words of a hint.
+- That the search gives the same verdicts, moves and counts as a plain version with a plain table. That covers the order of its moves, and that a dead end's work is the number of positions examined for it. There's also a test with a line of 70 moves, the longest that the search needs with one seat, and one whose work passes the cap.
+- That the built program's peak memory is under 16 MiB, and within 3 MiB at a budget of 40 million of what it is at one or two million, both in dealing and in a hint with four seats. And that each bucket fills one cache line. test/memory.py looks at both through Linux's /proc.
+- That ten million positions take at most ten seconds. The speeds given above, and how often hints run out of budget, were measured by hand.
+- That a hint gives a move when the search finds one, and that undoing as many moves as it says is enough, and that it knows a win whose cards are in other seats.
+- The shuffle, and all that's typed and shown, including the printed solution, the words of a hint, which card `b` or a letter means, `undo`, and the seats that a win needed.
