@@ -32,15 +32,25 @@ pub fn Game.shuffled(seed: u64) -> Game {
   game
 }
 
-// Returns the same game, with empty seats added to its boat.
+// A card never changes seats, so the boat needs every seat up to the last one that's taken.
+pub fn Game.fewest_seats(self) -> SeatCount {
+  claim every seats: SeatCount { (seats >= result) == fits(self, seats) }
+
+  1 + (@boat.find_last_where(card => card is not none) else 0)
+}
+
+// Returns the same game, with empty seats added to the end of its boat or removed from it.
 pub fn Game.with_seats(self, seats: SeatCount) -> Game {
-  require seats >= @boat.size
+  require seats >= @fewest_seats()
   claim result.boat.size == seats and Game { ..result, boat: @boat } == self
   claim every seat, card in result.boat {
     card == if seat < @boat.size { @boat[seat] } else { none }
   }
 
-  Game { ..self, boat: @boat + List.filled(seats - @boat.size, none) }
+  // No card is left behind.
+  claim every seat, card in @boat { card is none or result.boat.get(seat) == some(card) }
+
+  Game { ..self, boat: List.filled_by(seats, seat => @card_at(:seat(seat))) }
 }
 
 // Returns the card that a move from there would take.
@@ -131,6 +141,11 @@ pub spec fn is_legal(game: Game, move: Move) -> Bool {
     :ebb => (game.ebb.rank - card.rank).floor_mod(13) <= 1
     :boat => move.from is :column(_) and first_empty_seat(game) is not none
   }
+}
+
+// A boat of that size has every seat that holds a card.
+pub spec fn fits(game: Game, seats: Int) -> Bool {
+  every seat, card in game.boat { card is none or seat < seats }
 }
 
 pub spec fn first_empty_seat(game: Game) -> Int? { game.boat.find_where(card => card is none) }

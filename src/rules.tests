@@ -47,6 +47,15 @@ test "a card takes the first empty seat, and stays there until a pile takes it" 
     == [from_column(1, :ebb), from_column(1, :boat), from_boat(:flood, seat: 2)]
 }
 
+test "a boat can lose only the empty seats at its end" {
+  var game = game_of(5, 12, ["876"]).with_seats(4)
+  expect game.fewest_seats() == 1 and game.with_seats(1) == game_of(5, 12, ["876"])
+  for _ in 0..3 { game.play(from_column(1, :boat)) }
+  game.play(from_boat(:flood, seat: 0))
+  expect game.fewest_seats() == 3 and game.with_seats(3).boat == [none, spade(7), spade(8)]
+  expect game.with_seats(3).with_seats(4) == game
+}
+
 test "no card is lost, copied or moved to another seat" (seed: u64, seats: SeatCount) {
   var game = Game.shuffled(seed).with_seats(seats), generator = random.new(seed)
   var covered = List<Card>()
