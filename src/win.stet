@@ -37,14 +37,14 @@ pub fn Win.with_seats(self, seats: SeatCount) -> Win {
 }
 
 // Returns the rest of this win, if its moves pass through that game, or through one that only has
-// its cards in other seats.
+// its cards in other seats or another size of boat. A smaller boat may have no room for the rest.
 pub fn Win.resumed_at(self, game: Game) -> Win? {
   claim if result is some(rest) { rest.game == game }
 
   var reached = copy @game
   for at, move in @moves {
     if is_same_but_for_seats(reached, game) {
-      return Win.of(game, reseated(@moves[at..], reached, game))
+      return Win.of(game, try reseated(@moves[at..], reached, game))
     }
 
     reached.play(move) catch _ { panic("a win's moves are legal") }
@@ -54,15 +54,16 @@ pub fn Win.resumed_at(self, game: Game) -> Win? {
 }
 
 fn is_same_but_for_seats(one: Game, other: Game) -> Bool {
-  (one.flood, one.ebb, one.boat.size) == (other.flood, other.ebb, other.boat.size)
+  (one.flood, one.ebb) == (other.flood, other.ebb)
     and one.columns == other.columns
+    and one.cards_aboard() == other.cards_aboard()
     and one.boat.all(card => {
-      one.boat.count(each => each == card) == other.boat.count(each => each == card)
+      card is none or one.boat.count(each => each == card) == other.boat.count(each => each == card)
     })
 }
 
-// Returns moves that play the same cards in `game` as these do in `model`.
-fn reseated(moves: [Move], model: Game, game: Game) -> List<Move> {
+// Returns moves that play the same cards in `game` as these do in `model`, if its boat has room.
+fn reseated(moves: [Move], model: Game, game: Game) -> List<Move>? {
   var leader = copy model, follower = copy game, followed = List<Move>()
   for move in moves {
     from: rules.Source = match move.from {
@@ -70,6 +71,7 @@ fn reseated(moves: [Move], model: Game, game: Game) -> List<Move> {
       :seat(seat) => :seat(follower.boat.find(leader.boat[seat]) else panic("both have the card"))
     }
 
+    if move.to == :boat and not follower.boat.has(none) { return none }
     followed.push(Move { from, to: move.to })
     leader.play(move) catch _ { panic("a win's moves are legal") }
     follower.play(Move { from, to: move.to }) catch _ { panic("seats make no move illegal") }

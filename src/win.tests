@@ -45,6 +45,22 @@ test "a win is resumed from whichever seats its cards are in" {
   expect whole.resumed_at(swapped) is none
 }
 
+test "a win is resumed with any boat that has room for the rest of it" {
+  game = game_of(5, 12, ["678"])
+  moves = [
+    from_column(1, :boat),
+    from_column(1, :boat),
+    from_column(1, :flood),
+    from_boat(:flood, seat: 1),
+    from_boat(:flood, seat: 0),
+  ]
+
+  whole = Win.of(game.with_seats(3), moves) else panic("these win")
+  expect whole.resumed_at(game.with_seats(each(2, 4)))?.moves == moves
+  expect whole.resumed_at(game) is none
+  expect whole.resumed_at(samples.played(whole.game, moves[..4]).with_seats(1))?.moves == moves[4..]
+}
+
 test "the longest win that the rules allow takes every card through the boat" {
   game = game_of(5, 12, List.filled(10, "55555"))
   moves = List
