@@ -1,5 +1,5 @@
 import random
-import ./samples { can_be_won, from_column, game_of, played, small_game, tight_game }
+import ./samples { can_be_won, from_boat, from_column, game_of, played, small_game, tight_game }
 
 // Returns the win for the first small game, from this seed on, that has one with one seat. A larger
 // boat gets a tight game, since it would hardly ever lose the others.
@@ -98,4 +98,84 @@ test "a game that's known to be lost with one seat is won with two" {
 
   var adviser = Adviser.new(dealt.with_seats(2), solver, 1000)
   expect adviser.hint([game.with_seats(2)], later.with_seats(2)) == :play(from_column(1, :boat))
+}
+
+// Plays at random with a boat that keeps changing, and asks for a hint with each size that fits.
+fn wander_with_changes(seed: u64, budget: Int, check: fn(Hint, [Game], Game)) {
+  var adviser = new_adviser(seed, 4, budget), generator = random.new(seed)
+  var history = List<Game>(), game = adviser.dealt.game
+  while not game.is_won() {
+    for seats in game.fewest_seats()..=4 {
+      check(adviser.hint(history, game.with_seats(seats)), history, game.with_seats(seats))
+    }
+
+    game = game.with_seats(max(game.fewest_seats(), 1 + generator.below(4)))
+
+    // Moves to the piles come first, or else the boat would hardly ever empty again.
+    moves = game.legal_moves()
+    preferred = moves.filter(move => move.to != :boat or generator.below(8) == 0)
+    move = generator.choice(preferred) else generator.choice(moves) else break
+    history.push(game)
+    game = played(game, [move])
+  }
+}
+
+// Tries every number of moves to undo, and returns those that leave a win with that many seats.
+fn ways_back(history: [Game], seats: Int, edit known: Map<Game, Bool>) -> List<Int> {
+  List.filled_by(history.size, at => at + 1).filter(back => {
+    earlier = history[history.size - back]
+    earlier.boat.first_items(seats).count(card => card is not none) == earlier.cards_aboard()
+      and can_be_won(earlier.with_seats(seats), edit known)
+  })
+}
+
+test "whatever boats came before, a hint is exact for the present one" (seed: u64) {
+  var known = Map<Game, Bool>()
+  wander_with_changes(seed, 1_000_000_000, (hint, history, game) => match hint {
+    :play(move) => expect can_be_won(played(game, [move]), edit known)
+    :lost(back) => {
+      expect not can_be_won(game, edit known)
+      expect ways_back(history, game.boat.size, edit known).first() == back
+    }
+    :lost_within(_) | :unsure(_) => panic("the budget was large enough")
+  })
+}
+
+test "whatever boats came before, what a hint says on a small budget is true" (seed: u64) {
+  var known = Map<Game, Bool>()
+  wander_with_changes(seed, each(0, 2, 5), (hint, history, game) => {
+    ways = ways_back(history, game.boat.size, edit known)
+    if hint is :play(move) { expect can_be_won(played(game, [move]), edit known) }
+    if hint is :lost(_) | :lost_within(_) { expect not can_be_won(game, edit known) }
+    if hint is :lost(back) { expect ways.first() == back }
+    if hint is :lost_within(back) | :unsure(back) { expect ways.has(back) }
+  })
+}
+
+// With one seat, the first move loses. A second seat saves the game, and the last move loses it
+// again, by stranding a 7.
+test "a hint goes back no further than a game that a larger boat saved" {
+  deal = game_of(3, 5, ["465", "4", "7", "8", "7"])
+  winning_moves = [2, 1, 1, 5, 3, 4].map(number => from_column(number, :flood))
+  dealt = Win.of(deal, winning_moves + [from_column(1, :ebb)]) else panic("these win")
+  moves = [
+    from_column(2, :ebb),
+    from_column(1, :boat),
+    from_column(1, :boat),
+    from_column(1, :flood),
+    from_boat(:flood, seat: 0),
+    from_boat(:flood, seat: 1),
+    from_column(3, :flood),
+    from_column(4, :flood),
+  ]
+
+  history = List.filled_by(8, made => played(deal.with_seats(2), moves[..made]))
+  game = played(deal.with_seats(2), moves).with_seats(1)
+  var adviser = Adviser.new(dealt, Solver.new(12), 1)
+
+  // One position is enough to show that this game is lost, but not that the saved one is won.
+  expect adviser.hint(history, game) == :lost_within(8)
+  adviser.budget = 1000
+  expect adviser.hint(history[..2], history[2].with_seats(1)) == :lost(2)
+  expect adviser.hint(history, game) == :lost(1)
 }
