@@ -141,41 +141,63 @@ test "whatever boats came before, a hint is exact for the present one" (seed: u6
   })
 }
 
+fn expect_true(hint: Hint, history: [Game], game: Game, edit known: Map<Game, Bool>) {
+  ways = ways_back(history, game.boat.size, edit known)
+  if hint is :play(move) { expect can_be_won(played(game, [move]), edit known) }
+  if hint is :lost(_) | :lost_within(_) { expect not can_be_won(game, edit known) }
+  if hint is :lost(back) { expect ways.first() == back }
+  if hint is :lost_within(back) | :unsure(back) { expect ways.has(back) }
+}
+
 test "whatever boats came before, what a hint says on a small budget is true" (seed: u64) {
   var known = Map<Game, Bool>()
   wander_with_changes(seed, each(0, 2, 5), (hint, history, game) => {
-    ways = ways_back(history, game.boat.size, edit known)
-    if hint is :play(move) { expect can_be_won(played(game, [move]), edit known) }
-    if hint is :lost(_) | :lost_within(_) { expect not can_be_won(game, edit known) }
-    if hint is :lost(back) { expect ways.first() == back }
-    if hint is :lost_within(back) | :unsure(back) { expect ways.has(back) }
+    expect_true(hint, history, game, edit known)
   })
 }
 
-// With one seat, the first move loses. A second seat saves the game, and the last move loses it
-// again, by stranding a 7.
+// The 8 strands any 7 that hasn't been played.
+fn rescued_deal() -> Win {
+  to_flood = [2, 1, 1, 5, 3, 4].map(number => from_column(number, :flood))
+  Win.of(game_of(3, 5, ["465", "4", "7", "8", "7"]), to_flood + [from_column(1, :ebb)])
+    else panic("these win")
+}
+
+// With one seat, the first move loses that deal. The rest save it with a second.
+fn rescue() -> List<Move> {
+  stows = [from_column(2, :ebb), from_column(1, :boat), from_column(1, :boat)]
+  stows + [from_column(1, :flood), from_boat(:flood, seat: 0), from_boat(:flood, seat: 1)]
+}
+
+// Plays that deal with two seats, and returns the history and the game.
+fn with_two_seats(moves: [Move]) -> (List<Game>, Game) {
+  deal = rescued_deal().game.with_seats(2)
+  (List.filled_by(moves.size, made => played(deal, moves[..made])), played(deal, moves))
+}
+
 test "a hint goes back no further than a game that a larger boat saved" {
-  deal = game_of(3, 5, ["465", "4", "7", "8", "7"])
-  winning_moves = [2, 1, 1, 5, 3, 4].map(number => from_column(number, :flood))
-  dealt = Win.of(deal, winning_moves + [from_column(1, :ebb)]) else panic("these win")
-  moves = [
-    from_column(2, :ebb),
-    from_column(1, :boat),
-    from_column(1, :boat),
-    from_column(1, :flood),
-    from_boat(:flood, seat: 0),
-    from_boat(:flood, seat: 1),
-    from_column(3, :flood),
-    from_column(4, :flood),
-  ]
-
-  history = List.filled_by(8, made => played(deal.with_seats(2), moves[..made]))
-  game = played(deal.with_seats(2), moves).with_seats(1)
-  var adviser = Adviser.new(dealt, Solver.new(12), 1)
-
-  // One position is enough to show that this game is lost, but not that the saved one is won.
-  expect adviser.hint(history, game) == :lost_within(8)
-  adviser.budget = 1000
+  (history, game) = with_two_seats(rescue() + [from_column(3, :flood), from_column(4, :flood)])
+  var adviser = Adviser.new(rescued_deal(), Solver.new(12), 1000)
   expect adviser.hint(history[..2], history[2].with_seats(1)) == :lost(2)
-  expect adviser.hint(history, game) == :lost(1)
+
+  // One position is enough to show that the game is lost, but not that the saved one is won.
+  adviser.budget = 1
+  expect adviser.hint(history, game.with_seats(1)) == :lost_within(8)
+  adviser.budget = 1000
+  expect adviser.hint(history, game.with_seats(1)) == :lost(1)
+}
+
+// Random play hardly ever saves a game and loses it again, so this tries every way to go on.
+test "whatever follows a rescue, what a hint says with one seat is true" {
+  budget = each(0, 1, 2, 3, 1000)
+  var lines: List<List<Move>> = [rescue()], known = Map<Game, Bool>()
+  while lines.pop() is some(moves) {
+    (history, game) = with_two_seats(moves)
+    for move in game.legal_moves() { lines.push(moves + [move]) }
+    if game.is_won() or game.fewest_seats() > 1 { continue }
+    var adviser = Adviser.new(rescued_deal(), Solver.new(4), budget)
+    hint = adviser.hint(history, game.with_seats(1))
+    expect_true(hint, history, game.with_seats(1), edit known)
+    if budget == 1000 { expect hint is :play(_) | :lost(_) }
+  }
 }
