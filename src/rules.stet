@@ -50,7 +50,7 @@ pub fn Game.with_seats(self, seats: SeatCount) -> Game {
   // No card is left behind.
   claim every seat, card in @boat { card is none or result.boat.get(seat) == some(card) }
 
-  Game { ..self, boat: List.filled_by(seats, seat => @card_at(:seat(seat))) }
+  Game { ..copy self, boat: List.filled_by(seats, seat => @card_at(:seat(seat))) }
 }
 
 // Returns the card that a move from there would take.

@@ -2,7 +2,7 @@
 import ./dealer
 import ./hints { Adviser }
 import ./notation { TypedSource }
-import ./rules { Game, Move, Refusal, Source, Target }
+import ./rules { Game, Move, Refusal, SeatCount, Source, Target }
 import ./search { Solver }
 import ./view { Style }
 import ./win { Win }
@@ -11,7 +11,7 @@ pub const help = """
   Clear the columns and the boat. Only the last card of a column is free, and suits don't matter.
   The flood takes its own rank or the next one up, and the ebb its own rank or the next one down.
   Ranks go round, from king to ace. Each seat in the boat holds any card until a pile can take it.
-  There's one seat, unless you start with --seats 2, 3 or 4 for an easier game of the same deal.
+  There's one seat, unless you type seats or start with --seats. More make the same deal easier.
   Then they're named w, x, y and z, and a card goes to the first that's empty.
 
     3f  3e  3b   move column 3's card to the flood, the ebb or the boat
@@ -20,6 +20,7 @@ pub const help = """
     3   b        move that card to the one pile that takes it. A line can hold several moves
     undo [N]     take back a move, or N of them (u)
     restart      go back to the deal
+    seats N      give the boat 1 to 4 seats and play on. A seat has to be empty to go
     hint         show a winning move, or how far back the game can still be won (h)
     solution     show how the deal is won
     help  quit   (? and q)
@@ -30,7 +31,7 @@ pub type Session {
   adviser: Adviser,
   style: Style,
   game: Game,
-  // The game before each move that has been made.
+  // The game before each move that has been made, with the boat that it had then.
   history: List<Game> = [],
   has_quit: Bool = false,
 }
@@ -54,6 +55,8 @@ pub fn Session.respond(edit self, line: Str) -> Text {
     ["restart"] => @go_back_to(0)
     ["undo" | "u"] => @undo("1")
     ["undo" | "u", count] => @undo(count)
+    ["seats", count] => @change_seats(count)
+    ["seats", ..] => seats_usage
     ["quit" | "q"] => {
       @has_quit = true
       farewell(@adviser.budget)
@@ -110,13 +113,43 @@ fn Session.undo(edit self, count_text: Str) -> Text {
   }
 }
 
+// The boat keeps its size, so this is refused if a card would be in a seat that has gone.
 fn Session.go_back_to(edit self, moves_made: Size) -> Text {
   if moves_made < @history.size {
-    @game = @history[moves_made]
+    earlier = @history[moves_made]
+    seats = @game.boat.size
+    if earlier.fewest_seats() > seats {
+      further = @history[..moves_made].find_last_where(game => game.fewest_seats() <= seats)
+        else panic("the deal's boat is empty")
+      remedies = "Type seats {earlier.fewest_seats()} first, or undo {@history.size - further}"
+      return "That would leave {last_passenger(earlier)}. {remedies} to go further back."
+    }
+
+    @game = earlier.with_seats(seats)
     @history.truncate(moves_made)
   }
 
   @screen()
+}
+
+const seats_usage = "Type seats and a number from 1 to {rules.max_seats}."
+
+fn Session.change_seats(edit self, count_text: Str) -> Text {
+  count = count_text.to_int() else return seats_usage
+  seats = SeatCount.of(count) else return seats_usage
+  if seats < @game.fewest_seats() {
+    return "With {last_passenger(@game)}, the boat needs at least {@game.fewest_seats()} seats."
+  }
+
+  @game = @game.with_seats(seats)
+  @screen()
+}
+
+// Names the card that keeps the boat from being smaller, and its seat.
+fn last_passenger(game: Game) -> Text {
+  seat = game.fewest_seats() - 1
+  card = game.boat[seat] else panic("the boat isn't empty")
+  "{card.name()} in seat {notation.seat_letter(seat)}"
 }
 
 // Stops at the first word that can't be played, and keeps the moves before it.

@@ -202,3 +202,105 @@ test "after any moves, doing what the hints print wins the game" (seed: u64) {
     expect session.history.size == made + 1
   }
 }
+
+test "seats shows the game with that boat, and isn't a move" {
+  (first, seats) = (each(1..=4), each(1..=4))
+  var session = new_session(first), model = new_session(seats)
+  _ = session.respond("1b")
+  expect session.respond(" Seats\t{seats} ") == model.respond("1b")
+  for line in ["wf", "z", "bb", "2b", "hint", "solution", each("undo", "restart"), "undo", "undo"] {
+    expect session.respond(line) == model.respond(line)
+  }
+
+  expect session.respond("1b 1f bf 2e") == model.respond("1b 1f bf 2e") and session.is_over()
+}
+
+test "seats takes one number from 1 to 4, on a line of its own" {
+  var session = new_session(2)
+  rest = each("", "0", "5", "-1", "two", "2.0", "3 3", "3 1b", "18446744073709551619")
+  expect session.respond("seats {rest}") == "Type seats and a number from 1 to 4."
+  expect session.respond("seats3") == "That's not a move. Type ? for help."
+  expect session == new_session(2)
+  expect session.respond("1b seats 3").ends_with("That's not a move. Type ? for help.")
+  expect session.game.boat.size == 2 and session.respond("help").contains("seats N")
+}
+
+test "a seat that holds a card can't go, even if an earlier one is empty" {
+  var session = new_session(4)
+  _ = session.respond(each("1b 1b 2b", "1b 1b 2b x w"))
+  earlier = session
+  expect session.respond("seats {each(1, 2)}")
+    == "With J♠ in seat y, the boat needs at least 3 seats."
+  expect session == earlier
+  _ = session.respond("seats 3")
+  expect session.game.boat == earlier.game.boat[..3]
+}
+
+test "undo puts no card in a seat that has gone, but can pass over it or wait for it" {
+  var session = new_session(2)
+  _ = session.respond("2e 1b 1b x")
+  _ = session.respond("seats 1")
+  earlier = session
+  expect session.respond("undo")
+    == "That would leave 6♠ in seat x. Type seats 2 first, or undo 2 to go further back."
+  expect session == earlier
+  if each(true, false) {
+    expect session.respond("undo 2") == new_session().respond("2e 1b")
+  } else {
+    _ = session.respond("seats 2")
+    expect session.respond("undo") == new_session(2).respond("2e 1b 1b")
+  }
+}
+
+// Types moves, hints, undos and changes of size at random, and checks each against a plain model.
+fn meddle(edit session: Session, edit generator: random.Rng) {
+  // The model's boat has all four seats, and only the first `seats` may be used.
+  var seats = session.game.boat.size, games: List<Game> = [session.game.with_seats(4)]
+  for _ in 0..generator.below(30) {
+    game = games[games.size - 1]
+    match generator.below(6) {
+      0 | 1 => {
+        wanted = 1 + generator.below(4)
+        _ = session.respond("seats {wanted}")
+        if game.boat[wanted..].all(card => card is none) { seats = wanted }
+      }
+      2 => {
+        kept = 1 + generator.below(games.size)
+        _ = session.respond("undo {games.size - kept}")
+        if games[kept - 1].boat[seats..].all(card => card is none) { games.truncate(kept) }
+        _ = session.respond("hint")
+      }
+      else => for _ in 0..2 {
+        move = generator.choice(session.game.legal_moves()) else break
+        _ = session.respond(typed(move, seats))
+        games.push(played(games[games.size - 1], [move]))
+      }
+    }
+
+    expect session.game.boat.size == seats and session.history.size == games.size - 1
+    expect session.game.with_seats(4) == games[games.size - 1]
+  }
+}
+
+test "however the seats were changed, the hints win, and so does the solution" (seed: u64) {
+  var solver = Solver.new(8), generator = random.new(seed)
+  :won(win) = solver.solve(tight_game(seed), 10_000) else return
+  var session = Session.new(win.with_seats(each(1..=4)), solver, 10_000, :plain)
+  solution = session.respond("solution")
+  meddle(edit session, edit generator)
+  if session.respond("hint").cut_text("After ").1 is some(advice) {
+    _ = session.respond(advice.cut(',').0)
+  }
+
+  while not session.is_over() {
+    made = session.history.size
+    advice = session.respond("hint").strip_prefix("Play ") else panic("the win was lost")
+    _ = session.respond(advice.cut(',').0)
+    expect session.history.size == made + 1
+  }
+
+  expect session.respond("solution") == solution
+  _ = session.respond("restart")
+  expect session.respond(solution.lines()[1..].map(line => line[5..8]).join(" "))
+    .contains("You won, in {win.moves.size} moves!")
+}
