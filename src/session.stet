@@ -72,6 +72,10 @@ fn Session.status(self) -> Text {
     won = "You won, in {@history.size.with_noun("move", "moves")}!"
     if @game.boat.size == 1 { return won }
     needed = @history.map(game => game.cards_aboard()).max() else 0
+    if needed > @game.boat.size {
+      return "{won}\nYou needed {needed} seats, and finished with {@game.boat.size}."
+    }
+
     return "{won}\nYou needed {needed} of {@game.boat.size} seats."
   }
 

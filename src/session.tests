@@ -21,6 +21,24 @@ test "a win with a larger boat says the most cards that were aboard at once" {
   expect new_session(2).respond("2b b 1b 1f b").ends_with("!\nYou needed 1 of 2 seats.")
 }
 
+table Ending | seats: Int | last_line: Str {
+  one        | 1          | "You won, in 7 moves!"
+  too_few    | 2          | "You needed 3 seats, and finished with 2."
+  enough     | 3          | "You needed 3 of 3 seats."
+  spare      | 4          | "You needed 3 of 4 seats."
+}
+
+test "a win counts the seats that were needed before the boat changed" {
+  ending = each(Ending.all)
+  game = game_of(5, 12, ["678", "J"]).with_seats(3)
+  var solver = Solver.new(4)
+  :won(win) = solver.solve(game, 1000) else panic("it can be won")
+  var session = Session.new(win, solver, 1000, :plain)
+  _ = session.respond("1b 1b 1b y x 2e")
+  _ = session.respond("seats {ending.seats}")
+  expect session.respond("b").lines().last() == ending.last_line
+}
+
 test "moves that were taken back need no seats" {
   game = game_of(5, 7, ["66"]).with_seats(2)
   win = Win.of(game, [from_column(1, :ebb), from_column(1, :ebb)]) else panic("these win")
