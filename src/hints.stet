@@ -1,8 +1,8 @@
 // Finds a winning move for the player, or else a point to go back to.
-import ./rules { Game, Move, SeatCount, after_move, is_legal }
+import ./rules { Game, Move, SeatCount, after_move, is_legal, is_line_of_play }
 import ./search { Solver, Verdict, was_misled }
 import ./win { Win }
-import ./winning
+import ./winning { can_be_won_with }
 
 pub type Hint =
   | play(Move)
@@ -25,13 +25,20 @@ pub fn Adviser.new(dealt: Win, take solver: Solver, budget: Int) -> Adviser {
 // that it had then, but is judged with one of this game's size.
 pub fn Adviser.hint(edit self, history: [Game], game: Game) -> Hint {
   require not game.is_won()
+  proved require is_line_of_play(history)
   claim if result is :play(move) {
     is_legal(game, move) and winning.can_be_won(after_move(game, move))
   }
 
-  // Undoing one move fewer wouldn't be enough.
+  // Undoing that many moves is possible with this boat, and enough.
+  claim if result is :lost(back) | :lost_within(back) | :unsure(back) {
+    1 <= back <= history.size and can_be_won_with(history[history.size - back], game.boat.size)
+  }
+
+  // Undoing fewer wouldn't be.
+  claim if result is :lost(_) | :lost_within(_) { was_misled() or not winning.can_be_won(game) }
   claim if result is :lost(back) {
-    was_misled() or not winning.can_be_won(history.get(history.size - back + 1) else game)
+    was_misled() or are_lost(history[history.size - back + 1..], game.boat.size)
   }
 
   match @judge(game) {
@@ -50,7 +57,18 @@ pub fn Adviser.hint(edit self, history: [Game], game: Game) -> Hint {
 // It's known to be the shortest only if dead ends rule out every later game in the history.
 data WayBack { moves: Int, is_shortest: Bool }
 
+spec fn are_lost(games: [Game], seats: SeatCount) -> Bool {
+  every game in games { not can_be_won_with(game, seats) }
+}
+
 fn Adviser.way_back(edit self, history: [Game], seats: SeatCount) -> WayBack {
+  proved require is_line_of_play(history)
+  claim 1 <= result.moves <= history.size
+  claim can_be_won_with(history[history.size - result.moves], seats)
+  claim if result.is_shortest {
+    was_misled() or are_lost(history[history.size - result.moves + 1..], seats)
+  }
+
   // Before the last known win, a search that was cut short would send the player back for nothing.
   var winnable = history.find_last_where(game => {
     game.fewest_seats() <= seats and @known_win(game.with_seats(seats)) is not none
@@ -60,6 +78,10 @@ fn Adviser.way_back(edit self, history: [Game], seats: SeatCount) -> WayBack {
   // lost game, so each stretch that follows a gap is judged by its first game, latest first.
   var beyond = history.size, is_rest_lost = true
   for gap in reverse winnable + 1..history.size {
+    invariant winnable < gap <= beyond <= history.size and can_be_won_with(history[winnable], seats)
+    invariant every at in gap..beyond { rules.fits(history[at], seats) }
+    invariant if is_rest_lost { was_misled() or are_lost(history[beyond..], seats) }
+
     if history[gap].fewest_seats() <= seats { continue }
     if gap + 1 < beyond {
       verdict = @judge(history[gap + 1].with_seats(seats))
@@ -69,6 +91,9 @@ fn Adviser.way_back(edit self, history: [Game], seats: SeatCount) -> WayBack {
       }
 
       if verdict is :cut_short { is_rest_lost = false }
+      proof if is_rest_lost and not was_misled() {
+        winning.lost_stays_lost(history[gap + 1..beyond], seats)
+      }
     }
 
     beyond = gap
@@ -76,9 +101,12 @@ fn Adviser.way_back(edit self, history: [Game], seats: SeatCount) -> WayBack {
 
   // Within a stretch, a game that's lost stays lost, so a few searches can bisect it.
   var is_shortest = true
+  spec end = beyond
   while beyond - winnable > 1 {
-    invariant if is_shortest and history.get(beyond) is some(next) {
-      was_misled() or not winning.can_be_won(next)
+    invariant 0 <= winnable < beyond <= end and can_be_won_with(history[winnable], seats)
+    invariant every at in winnable..end { rules.fits(history[at], seats) }
+    invariant if is_shortest and beyond < end {
+      was_misled() or not can_be_won_with(history[beyond], seats)
     }
 
     middle = (winnable + beyond) / 2
@@ -91,21 +119,27 @@ fn Adviser.way_back(edit self, history: [Game], seats: SeatCount) -> WayBack {
     }
   }
 
+  proof if is_shortest and not was_misled() { winning.lost_stays_lost(history[beyond..end], seats) }
   WayBack { moves: history.size - winnable, is_shortest: is_shortest and is_rest_lost }
 }
 
 // A win that's already known comes first, so a player who follows the hints is never let down by
 // the budget or by a collision.
 fn Adviser.judge(edit self, game: Game) -> Verdict {
-  claim if result is :won(win) { win.game == game }
+  claim if result is :won(win) { win.game == game and winning.can_be_won(game) }
   claim if result is :dead_end { was_misled() or not winning.can_be_won(game) }
 
   if @known_win(game) is some(win) { return :won(win) }
   verdict = @solver.solve(game, @budget)
+  proof if verdict is :won(win) { winning.a_win_shows_it(game, win.moves) }
   if verdict is :won(win) { @latest = win }
   verdict
 }
 
 fn Adviser.known_win(self, game: Game) -> Win? {
-  @latest.resumed_at(game) else @dealt.resumed_at(game)
+  claim if result is some(win) { win.game == game and winning.can_be_won(game) }
+
+  known = @latest.resumed_at(game) else @dealt.resumed_at(game)
+  proof if known is some(win) { winning.a_win_shows_it(game, win.moves) }
+  known
 }

@@ -42,6 +42,7 @@ pub fn Game.fewest_seats(self) -> SeatCount {
 // Returns the same game, with empty seats added to the end of its boat or removed from it.
 pub fn Game.with_seats(self, seats: SeatCount) -> Game {
   require seats >= @fewest_seats()
+  claim result == resized(self, seats)
   claim result.boat.size == seats and Game { ..result, boat: @boat } == self
   claim every seat, card in result.boat {
     card == if seat < @boat.size { @boat[seat] } else { none }
@@ -146,6 +147,23 @@ pub spec fn is_legal(game: Game, move: Move) -> Bool {
 // A boat of that size has every seat that holds a card.
 pub spec fn fits(game: Game, seats: Int) -> Bool {
   every seat, card in game.boat { card is none or seat < seats }
+}
+
+pub spec fn resized(game: Game, seats: SeatCount) -> Game {
+  boat = List.filled_by(seats, seat => if seat < game.boat.size { game.boat[seat] } else { none })
+  Game { ..game, boat }
+}
+
+// One legal move leads from the earlier game to the later, whose boat may then have changed size.
+pub spec fn leads_to(earlier: Game, later: Game) -> Bool {
+  any move: Move {
+    is_legal(earlier, move)
+      and resized(after_move(earlier, move), max_seats) == resized(later, max_seats)
+  }
+}
+
+pub spec fn is_line_of_play(games: [Game]) -> Bool {
+  every at in 1..games.size { leads_to(games[at - 1], games[at]) }
 }
 
 pub spec fn first_empty_seat(game: Game) -> Int? { game.boat.find_where(card => card is none) }

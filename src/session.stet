@@ -2,7 +2,7 @@
 import ./dealer
 import ./hints { Adviser }
 import ./notation { TypedSource }
-import ./rules { Game, Move, Refusal, SeatCount, Source, Target }
+import ./rules { Game, Move, Refusal, SeatCount, Source, Target, max_seats, resized }
 import ./search { Solver }
 import ./view { Style }
 import ./win { Win }
@@ -35,6 +35,11 @@ pub type Session {
   history: List<Game> = [],
   has_quit: Bool = false,
 }
+  claim rules.is_line_of_play(@history)
+  claim if @history.last() is some(earlier) { rules.leads_to(earlier, @game) }
+
+  // However the boat has changed, a restart goes back to the cards that were dealt.
+  claim resized(@history.first() else @game, max_seats) == resized(@dealt.game, max_seats)
 
 // Why a line couldn't be carried out, in words for the player.
 type Complaint { message: Text }
@@ -119,6 +124,14 @@ fn Session.undo(edit self, count_text: Str) -> Text {
 
 // The boat keeps its size, so this is refused if a card would be in a seat that has gone.
 fn Session.go_back_to(edit self, moves_made: Size) -> Text {
+  claim @game.boat.size == old @game.boat.size and @dealt == old @dealt
+  claim if (old @history).get(moves_made) is some(earlier)
+      and rules.fits(earlier, @game.boat.size) {
+    @game == resized(earlier, @game.boat.size) and @history == (old @history)[..moves_made]
+  } else {
+    identical(self, old self)
+  }
+
   if moves_made < @history.size {
     earlier = @history[moves_made]
     seats = @game.boat.size
@@ -136,9 +149,13 @@ fn Session.go_back_to(edit self, moves_made: Size) -> Text {
   @screen()
 }
 
-const seats_usage = "Type seats and a number from 1 to {rules.max_seats}."
+const seats_usage = "Type seats and a number from 1 to {max_seats}."
 
 fn Session.change_seats(edit self, count_text: Str) -> Text {
+  // Only the boat's size changes: not the deal, its solution, the moves made or any card's place.
+  claim identical(self, Session { ..old self, game: @game })
+  claim resized(@game, max_seats) == resized(old @game, max_seats)
+
   count = count_text.to_int() else return seats_usage
   seats = SeatCount.of(count) else return seats_usage
   if seats < @game.fewest_seats() {

@@ -2,8 +2,8 @@
 // This is all proof, and none of it is built.
 import ./cards { Rank }
 import ./rules {
-  ColumnIndex, Game, Move, after_move, first_empty_seat, is_cleared, is_legal, moved_card,
-  seats_with, wins,
+  ColumnIndex, Game, Move, SeatCount, after_move, fits, resized, first_empty_seat, is_cleared,
+  is_legal, moved_card, seats_with, wins,
 }
 
 pub spec fn can_be_won(game: Game) -> Bool {
@@ -12,6 +12,11 @@ pub spec fn can_be_won(game: Game) -> Bool {
   decreases most_moves(game)
 
   is_cleared(game) or any move: Move { is_legal(game, move) and can_be_won(after_move(game, move)) }
+}
+
+// The boat can be given that size, and the game can then be won.
+pub spec fn can_be_won_with(game: Game, seats: SeatCount) -> Bool {
+  fits(game, seats) and can_be_won(resized(game, seats))
 }
 
 // Each card in the columns moves at most twice, and each in the boat once.
@@ -42,6 +47,34 @@ pub proof fn a_win_shows_it(game: Game, moves: [Move]) {
   claim can_be_won(game)
 
   if not moves.is_empty() { a_win_shows_it(after_move(game, moves[0]), moves[1..]) }
+}
+
+// A game that's lost with some boat stays lost with it, for as long as that boat would have done.
+pub proof fn lost_stays_lost(games: [Game], seats: SeatCount) {
+  require rules.is_line_of_play(games), every game in games { fits(game, seats) }
+  require if games.first() is some(first) { not can_be_won_with(first, seats) }
+  decreases games.size
+  claim every game in games { not can_be_won_with(game, seats) }
+
+  if games.size < 2 { return }
+  no_move_saves(games[0], games[1], seats)
+  lost_stays_lost(games[1..], seats)
+}
+
+proof fn no_move_saves(earlier: Game, later: Game, seats: SeatCount) {
+  require rules.leads_to(earlier, later), fits(earlier, seats), not can_be_won_with(earlier, seats)
+  claim not can_be_won_with(later, seats)
+
+  prove every move: Move {
+    if is_legal(earlier, move) and resized(after_move(earlier, move), 4) == resized(later, 4) {
+      not can_be_won_with(later, seats)
+    }
+  } by {
+    if fits(later, seats) {
+      prove is_legal(resized(earlier, seats), move)
+      prove after_move(resized(earlier, seats), move) == resized(later, seats)
+    }
+  }
 }
 
 // Leaving out the other moves to the boat loses no win.
