@@ -27,7 +27,7 @@ Clear the columns and the boat. Only the last card of a column is free, and suit
 - The **flood** takes its own rank or the next one up, and the **ebb** its own rank or the next one down. King and ace are neighbors.
 - The **boat** holds any one card until a pile can take it.
 
-Type `8f`, `10e` or `1b` to move a column's card, and `bf` or `be` to move the boat's. The letters under the columns show what the piles would take. There are also `undo`, `restart`, `hint`, `solution`, `help` and `quit`. Don't play every matching rank that you can: the other pile may need one to get past.
+Type `8f`, `10e` or `1b` to move a column's card, and `bf` or `be` to move the boat's. The letters under the columns show what the piles would take. There are also `undo`, `restart`, `seats`, `hint`, `solution`, `help` and `quit`. Don't play every matching rank that you can: the other pile may need one to get past.
 
 ### A bigger boat
 
@@ -38,6 +38,8 @@ Type `8f`, `10e` or `1b` to move a column's card, and `bf` or `be` to move the b
                                             f           e
 
 `1b` puts a card in the first empty seat, and `wf`, `ye` or just `y` plays a seat's card. `b` still works while there's only one aboard. Hints judge the game with your boat, and a win says how many seats you needed, so that you can try the deal again with fewer.
+
+Type `seats 3`, or any number from 1 to 4, to change the boat and play on from where you are. It isn't a move, and `undo` and `restart` keep the new size. A card never changes seats, so a seat has to be empty to go, and `undo` won't put a card back in one that has gone. You can undo past that position, or bring the seat back first. Hints only send you back to where your present boat can win.
 
 A larger boat has many more positions to search, so an early hint is likelier to run out of budget. After a few random opening moves, about 1 in 70 did with two seats, and 1 in 8 with four. It then says so, and how many moves to undo to be sure.
 
@@ -65,8 +67,11 @@ Most of a search's time is spent waiting for memory. So a byte of each entry's k
 - The game takes every legal move and no other. A move shifts just that card, and a refused one changes nothing. A card that goes to the boat takes the first empty seat, and the boat keeps its size.
 - Every offered deal can be won: on its seed's shuffle, each of its moves is legal in its turn, and they leave no card. The program replays each line that the search finds, and it's proved both that the replay is right and that the line passes. So a key collision can't make a false win.
 - The moves that win a deal with one seat also win it with more.
-- A hinted move is legal, and leaves a game that can be won.
-- A hint asks you to undo no more moves than you have to, unless it reports that its budget ran out, or a lookup misled it.
+- `seats` changes nothing but the boat's size: not the deal, its solution, the moves made or any card's place.
+- Going back keeps the boat's size. It restores the earlier position if the boat has a seat for each of its cards where they sat, and otherwise changes nothing. The earliest position is always the deal.
+- A hinted move is legal, and leaves a game that can be won with the boat that you have now.
+- When a hint sends you back, it's to a position that fits that boat and can be won with it.
+- A hint asks you to undo no more moves than you have to with that boat, whatever boats you had before, unless it reports that its budget ran out, or a lookup misled it.
 - The running key always equals the one computed from scratch, and so does each key that the search looks up or records.
 - A lookup finds just the keys in its bucket, going by their top 40 bits. A key is found once it has been recorded, until its entry is given up or the table is cleared. Recording it adds no other key, except those that collide with it.
 - Recording a dead end replaces just one entry, and none in that bucket took less work.
@@ -87,5 +92,6 @@ Most of a search's time is spent waiting for memory. So a byte of each entry's k
 - That the search gives the same verdicts, moves and counts as a plain version with a plain table. That covers the order of its moves, and that a dead end's work is the number of positions examined for it. There's also a test with a line of 70 moves, the longest that the search needs with one seat, and one whose work passes the cap.
 - That the built program's peak memory is under 16 MiB, and within 3 MiB at a budget of 40 million of what it is at one or two million, both in dealing and in a hint with four seats. And that each bucket fills one cache line. test/memory.py looks at both through Linux's /proc.
 - That ten million positions take at most ten seconds. The speeds given above, and how often hints run out of budget, were measured by hand.
-- That a hint gives a move when the search finds one, and that undoing as many moves as it says is enough, and that it knows a win whose cards are in other seats.
-- The shuffle, and all that's typed and shown, including the printed solution, the words of a hint, which card `b` or a letter means, `undo`, and the seats that a win needed.
+- That a hint gives a move when the search finds one, and that it knows a win whose cards are in other seats, or that was found with another boat.
+- That `seats` gives the size that you typed whenever the cards allow it, and that the printed solution wins after that and a restart.
+- The shuffle, and all that's typed and shown, including the printed solution, the words of a hint, which card `b` or a letter means, how far `undo N` goes, and the seats that a win needed.

@@ -12,7 +12,7 @@ pub const help = """
   The flood takes its own rank or the next one up, and the ebb its own rank or the next one down.
   Ranks go round, from king to ace. Each seat in the boat holds any card until a pile can take it.
   There's one seat, unless you type seats or start with --seats. More make the same deal easier.
-  Then they're named w, x, y and z, and a card goes to the first that's empty.
+  With several, they're named w, x, y and z, and a card goes to the first that's empty.
 
     3f  3e  3b   move column 3's card to the flood, the ebb or the boat
     bf  be       move the boat's only card to the flood or the ebb
