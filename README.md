@@ -63,28 +63,35 @@ Most of a search's time is spent waiting for memory. So a byte of each entry's k
 
 ## How sure it is
 
-**Proved,** about the code that runs, and for every size of boat
+The proofs are about the code that runs, and hold for every size of boat.
+
+**Proved about play**
 - The game takes every legal move and no other. A move shifts just that card, and a refused one changes nothing. A card that goes to the boat takes the first empty seat, and the boat keeps its size.
-- Every offered deal can be won: on its seed's shuffle, each of its moves is legal in its turn, and they leave no card. The program replays each line that the search finds, and it's proved both that the replay is right and that the line passes. So a key collision can't make a false win.
+- Every offered deal can be won: on its seed's shuffle, each move of its solution is legal in its turn, and they leave no card. This holds even if keys collide.
 - The moves that win a deal with one seat also win it with more.
 - `seats` changes nothing but the boat's size: not the deal, its solution, the moves made or any card's place.
-- Going back keeps the boat's size. It restores the earlier position if the boat has a seat for each of its cards where they sat, and otherwise changes nothing. The earliest position is always the deal.
+- Going back keeps the boat's size. It restores the earlier position, unless that had a card in a seat that has gone, and then it changes nothing. The earliest position is always the deal.
+
+**Proved about hints**
 - A hinted move is legal, and leaves a game that can be won with the boat that you have now.
 - When a hint sends you back, it's to a position that fits that boat and can be won with it.
-- A hint asks you to undo no more moves than you have to with that boat, whatever boats you had before, unless it reports that its budget ran out, or a lookup misled it.
+- Unless the table misleads it (see below), a hint says "no win" only if there's none with that boat, and it either gives the fewest moves to undo or says that its budget ran out.
+
+**Proved about the search and its table**
+- Unless the table misleads it, the search never reports or records a dead end that could be won. It loses no win by leaving out some moves to the boat, or by ignoring which seat a card is in.
+- Each win that it finds passes a replay under the plain rules.
+- Its count of positions never passes the budget. If it needs more, it ends as cut short, and records no dead end from then on.
+- It allocates nothing as it explores, and its line of moves never outgrows its array.
 - The running key always equals the one computed from scratch, and so does each key that the search looks up or records.
-- A lookup finds just the keys in its bucket, going by their top 40 bits. A key is found once it has been recorded, until its entry is given up or the table is cleared. Recording it adds no other key, except those that collide with it.
+- A recorded key is found until its entry is given up or the table is cleared. No other key is found, unless it collides with a recorded one, by having the same bucket and the same top 40 bits.
 - Recording a dead end replaces just one entry, and none in that bucket took less work.
-- The tags and the queue never change an answer: it's the one that the buckets would give with nothing waiting.
-- Clearing the table forgets everything, and the dealer starts each shuffle's search with an empty table. The table is also emptied whenever a search has another size of boat than the last.
-- A search that reaches a position that it has no budget for ends as cut short, and records no dead end from then on. Its count of positions never passes the budget.
-- Leaving out some moves to the boat loses no win, and nor does ignoring which seat a card is in. A position that a search reports or records as a dead end can't be won, unless one of that search's lookups found a position that can be.
-- The search allocates nothing as it explores, and its line never outgrows its array.
+- The tags and the queue never change a lookup's answer.
+- Clearing the table forgets everything, and the dealer starts each shuffle's search with an empty table.
 
 **Where the proofs stop**
+- They don't rule out that the table *misleads* a search, by calling a position a dead end when it can be won. Then "every line is a dead end" or "no win from here" may be wrong, or a hint may send you too far back. A key collision can do that, very rarely. So could a dead end left from a smaller boat: the table is emptied when a search has another size of boat than the last, but that's only tested.
 - They're about calls that return. They don't show that the dealer ever finds a deal, or that nothing panics.
-- Collisions aren't ruled out. One can lose a win, so very rarely "every line is a dead end" or "no win from here" may be wrong, or a hint may send you too far back. That nothing but a collision can mislead a lookup follows from the claims on the table, but isn't one claim.
-- The proofs take the shuffle and the Zobrist numbers as they are, and say nothing of how random they are.
+- They take the shuffle and the Zobrist numbers as they are, and say nothing of how random they are.
 
 **Only tested**
 - That the same seed and budget give the same deal, beyond the empty table that each search starts with, and that `--seats` doesn't change it.
@@ -94,4 +101,4 @@ Most of a search's time is spent waiting for memory. So a byte of each entry's k
 - That ten million positions take at most ten seconds. The speeds given above, and how often hints run out of budget, were measured by hand.
 - That a hint gives a move when the search finds one, and that it knows a win whose cards are in other seats, or that was found with another boat.
 - That `seats` gives the size that you typed whenever the cards allow it, and that the printed solution wins after that and a restart.
-- The shuffle, and all that's typed and shown, including the printed solution, the words of a hint, which card `b` or a letter means, how far `undo N` goes, and the seats that a win needed.
+- The shuffle, and all that's typed and shown. That includes the printed solution, the words of a hint and that it's asked about the game on your screen, which card `b` or a letter means, how far `undo N` and `restart` go, and the seats that a win needed.
