@@ -201,3 +201,91 @@ test "whatever follows a rescue, what a hint says with one seat is true" {
     if budget == 1000 { expect hint is :play(_) | :lost(_) }
   }
 }
+
+// A budget that's too small for many of a real deal's positions.
+const scant_budget = 300
+
+// Returns an adviser for the first shuffle, from this seed on, that's won within that budget.
+fn real_adviser(seed: u64) -> Adviser {
+  var solver = Solver.new(8), next = seed
+  loop {
+    solver.forget()
+    if solver.solve(Game.shuffled(next), scant_budget) is :won(dealt) {
+      return Adviser.new(dealt, solver, scant_budget)
+    }
+
+    next = next +% 1
+  }
+}
+
+// Makes a few moves at random with that many seats, and returns the history and the game.
+fn opening(deal: Game, seats: Int, edit generator: random.Rng) -> (List<Game>, Game) {
+  var history = List<Game>(), game = deal.with_seats(seats)
+  for _ in 0..=generator.below(6) {
+    moves = game.legal_moves()
+    preferred = moves.filter(move => move.to != :boat or generator.below(8) == 0)
+    move = generator.choice(preferred) else generator.choice(moves) else break
+    history.push(game)
+    game = played(game, [move])
+  }
+
+  (history, game)
+}
+
+// Fails unless each hint gives a move, and returns them.
+fn follow_hints(edit adviser: Adviser, history: [Game], start: Game) -> List<Move> {
+  var games = copy history[..], game = start, moves = List<Move>()
+  while not game.is_won() {
+    :play(move) = adviser.hint(games, game) else panic("a hint gave no move")
+    moves.push(move)
+    games.push(game)
+    game = played(game, [move])
+  }
+
+  moves
+}
+
+test "the hints follow a win of my boat, or else of the smallest that finds one" (seed: u64) {
+  var adviser = real_adviser(seed), generator = random.new(seed)
+  (history, game) = opening(adviser.dealt.game, each(2..=4), edit generator)
+  if adviser.dealt.resumed_at(game) is not none { return }
+  for seats in [game.boat.size] + [1, 2, 3].filter(n => game.fewest_seats() <= n < game.boat.size) {
+    var solver = Solver.new(8)
+    verdict = solver.solve(game.with_seats(seats), scant_budget)
+    if verdict is :won(win) {
+      expect follow_hints(edit adviser, history, game) == win.moves
+      return
+    }
+
+    if verdict is :dead_end and seats == game.boat.size {
+      expect adviser.hint(history, game) is :lost(_) | :lost_within(_)
+      return
+    }
+  }
+
+  // That holds even if a smaller boat is sure that it has no win.
+  expect adviser.hint(history, game) is :unsure(_)
+}
+
+// The table has room for every dead end here, so those of other searches can only help.
+test "asking again gets as far as searching again with my boat, in one more hint" (seed: u64) {
+  var solver = Solver.new(12), generator = random.new(seed)
+  dealt = real_adviser(seed).dealt
+  var adviser = Adviser.new(dealt, solver, scant_budget)
+  (history, game) = opening(dealt.game, each(2..=4), edit generator)
+  (other_history, other) = opening(dealt.game, game.boat.size, edit generator)
+  var searches = 1
+  while solver.solve(game, scant_budget) is :cut_short {
+    searches += 1
+    if searches > 10 { return }
+  }
+
+  looks_elsewhere = each(false, true)
+  var hints = 1
+  while hints <= searches + 1 and adviser.hint(history, game) is :unsure(_) {
+    hints += 1
+    if looks_elsewhere { _ = adviser.hint(other_history, other) }
+  }
+
+  expect hints <= searches + 1
+}
