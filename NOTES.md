@@ -13,7 +13,7 @@
 5. A full bucket always takes the newcomer, and gives up only the entry that took the least work.
 6. A search stops at its budget, and its memory doesn't grow however long it runs.
 7. The same seed and budget always give the same deal, whatever the boat's size.
-8. A hinted move, typed as printed, is legal and leaves a game that I can win with the boat that I have now. Barring a collision, a hint says "no win" only if there's none with that boat.
+8. A hinted move, typed as printed, is legal and leaves a game that I can win with the boat that I have now. Barring a collision, a hint says "no win" only if there's none with that boat, whichever boats were searched before it.
 
 ## Other rules
 - The budget is at least 1,000, since with much less the dealer might never find a deal. It applies to each shuffle, and to each of a hint's searches.
@@ -37,6 +37,9 @@ With two or more seats:
 - A move from the boat to the boat is refused as "already in the boat", full or not. But its card is found first, as in any move, so `bb` gets "name a seat" with several aboard, and "There's no card there" with none.
 - The board shows each seat's letter and card, and has a line below them for their marks, which may be empty.
 - Hints judge the game with the player's boat, and use no dead end that was found with another.
+- If that search runs out of budget, the hint tries each smaller boat that `seats` would allow, smallest first, each with the whole budget. It gives the first win's move, written for the player's boat, and later hints follow that win.
+- If none wins, the player's boat is searched again, and the hint goes on from that search. So a smaller boat never decides "no win", or how far to undo.
+- Trying the smaller boats empties the table, and so loses what earlier hints had learned in any position. Asking again doesn't try them again, and gets further with the player's boat. That's remembered for the last 100 positions in which none won.
 - A win also says the most cards that were aboard at once, leaving out moves that were taken back, and counting those made before a change of size.
 
 Changing the seats:

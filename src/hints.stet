@@ -12,8 +12,19 @@ pub type Hint =
   | unsure(Int)       // It ran out on this one.
 
 // The solver keeps its dead ends from one hint to the next, so asking again searches further.
-pub type Adviser { solver: Solver, pub readonly budget: Int, dealt: Win, latest: Win }
-  where budget >= 0
+pub type Adviser {
+  solver: Solver,
+  pub readonly budget: Int,
+  dealt: Win,
+  latest: Win,
+  // The latest games in which no smaller boat found a win. Trying those boats again would find
+  // none either, and would empty the table.
+  tried_smaller: List<Game> = [],
+} where budget >= 0
+  claim @tried_smaller.size <= max_tried_smaller
+
+// This keeps memory from growing, and is enough for every game in the longest line of play.
+const max_tried_smaller = 2 * rules.column_count * rules.column_height
 
 pub fn Adviser.new(dealt: Win, take solver: Solver, budget: Int) -> Adviser {
   require budget >= 0
@@ -41,7 +52,7 @@ pub fn Adviser.hint(edit self, history: [Game], game: Game) -> Hint {
     was_misled() or are_lost(history[history.size - back + 1..], game.boat.size)
   }
 
-  match @judge(game) {
+  match @judge_with_smaller_boats(game) {
     :won(win) => {
       proof winning.a_win_shows_it(after_move(game, win.moves[0]), win.moves[1..])
       :play(win.moves[0])
@@ -52,6 +63,28 @@ pub fn Adviser.hint(edit self, history: [Game], game: Game) -> Hint {
     }
     :cut_short => :unsure(@way_back(history, game.boat.size).moves)
   }
+}
+
+// A smaller boat has far fewer positions to search. Its win is a win with this boat too, but its
+// dead end shows nothing.
+fn Adviser.judge_with_smaller_boats(edit self, game: Game) -> Verdict {
+  claim if result is :won(win) { win.game == game }
+  claim if result is :dead_end { was_misled() or not winning.can_be_won(game) }
+
+  verdict = @judge(game)
+  has_spare_seat = game.fewest_seats() < game.boat.size
+  if verdict is not :cut_short or not has_spare_seat or @tried_smaller.has(game) { return verdict }
+  for seats in game.fewest_seats()..game.boat.size {
+    if @judge(game.with_seats(seats)) is :won(win) {
+      return :won(win.resumed_at(game) else panic("more seats lose no win"))
+    }
+  }
+
+  if @tried_smaller.size == max_tried_smaller { _ = @tried_smaller.remove(0) }
+  @tried_smaller.push(game)
+
+  // Those searches emptied the table. This one fills it again, for the way back and the next hint.
+  @judge(game)
 }
 
 // It's known to be the shortest only if dead ends rule out every later game in the history.

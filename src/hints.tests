@@ -267,25 +267,38 @@ test "the hints follow a win of my boat, or else of the smallest that finds one"
   expect adviser.hint(history, game) is :unsure(_)
 }
 
+// Counts the searches that it takes to settle a game, if that's at most twenty.
+fn searches_needed(game: Game) -> Int? {
+  var solver = Solver.new(12)
+  for searches in 1..=20 {
+    if solver.solve(game, scant_budget) is not :cut_short { return searches }
+  }
+
+  none
+}
+
 // The table has room for every dead end here, so those of other searches can only help.
-test "asking again gets as far as searching again with my boat, in one more hint" (seed: u64) {
-  var solver = Solver.new(12), generator = random.new(seed)
-  dealt = real_adviser(seed).dealt
-  var adviser = Adviser.new(dealt, solver, scant_budget)
-  (history, game) = opening(dealt.game, each(2..=4), edit generator)
-  (other_history, other) = opening(dealt.game, game.boat.size, edit generator)
-  var searches = 1
-  while solver.solve(game, scant_budget) is :cut_short {
-    searches += 1
-    if searches > 10 { return }
+test "asking again gets as far as searching again with my boat, in one more hint" {
+  takes_turns = each(false, true)
+  var long_waits = 0
+  for seed in 0..200 {
+    var generator = random.new(u64(seed))
+    dealt = real_adviser(1000 * u64(seed)).dealt
+    (history, game) = opening(dealt.game, 2 + seed % 3, edit generator)
+    (other_history, other) = opening(dealt.game, game.boat.size, edit generator)
+    searches = searches_needed(game) else continue
+    var adviser = Adviser.new(dealt, Solver.new(12), scant_budget)
+    var hints = 1, asks_about_other = takes_turns
+    while adviser.hint(history, game) is :unsure(_) {
+      hints += 1
+      expect hints <= searches + 1
+      if asks_about_other {
+        asks_about_other = adviser.hint(other_history, other) is :unsure(_)
+      }
+    }
+
+    if hints >= 4 { long_waits += 1 }
   }
 
-  looks_elsewhere = each(false, true)
-  var hints = 1
-  while hints <= searches + 1 and adviser.hint(history, game) is :unsure(_) {
-    hints += 1
-    if looks_elsewhere { _ = adviser.hint(other_history, other) }
-  }
-
-  expect hints <= searches + 1
+  expect long_waits >= 5
 }
