@@ -46,3 +46,35 @@ check '40 --seats 2' '3e 9e 3e 6f 3e' hint hint <<'END'
 The search ran out of budget. Ask again to go on, or undo 4 to be sure.
 Play 7f, 10♠ to the flood.
 END
+
+# The moves that led to a hint's win are part of it, even where the solution has another.
+check '24 --seats 3' '6f 5f 1e 1f 7f 7b' hint undo hint 'undo 2' hint restart hint <<'END'
+45 cards left.
+Play 7e, 7♦ to the ebb.
+45 cards left.
+Play 7b, 6♥ to the boat.
+47 cards left.
+Play 1f, 10♦ to the flood.
+50 cards left.
+Play 6f, 8♣ to the flood.
+END
+
+# No hint sends the player back past one of them.
+check '67 --budget 5000' '6f 7f 4f 3f 4e' hint undo 1b hint undo hint <<'END'
+45 cards left.
+Play 7f, K♠ to the flood.
+46 cards left.
+46 cards left.
+The search finds no win from here. After undo 1, there is one.
+46 cards left.
+Play 4e, 8♠ to the ebb.
+END
+
+# One seat has no room for that win, so the hint gives the solution's move.
+check '24 --seats 3' '6f 5f 1e 1f 7f 7b' hint restart 'seats 1' hint <<'END'
+45 cards left.
+Play 7e, 7♦ to the ebb.
+50 cards left.
+50 cards left.
+Play 1f, 8♥ to the flood.
+END
