@@ -302,3 +302,76 @@ test "asking again gets as far as searching again with my boat, in one more hint
 
   expect long_waits >= 5
 }
+
+// A game that's played at random with a boat that keeps changing, as far as it will go.
+data Walk { games: List<Game>, moves: List<Move> }
+
+fn random_walk(deal: Game, edit generator: random.Rng) -> Walk {
+  var walk = Walk { games: [], moves: [] }, game = copy deal
+  loop {
+    game = game.with_seats(max(game.fewest_seats(), 1 + generator.below(4)))
+    moves = game.legal_moves()
+    preferred = moves.filter(move => move.to != :boat or generator.below(4) == 0)
+    move = generator.choice(preferred) else generator.choice(moves) else return walk
+    walk.games.push(game)
+    walk.moves.push(move)
+    game = played(game, [move])
+  }
+}
+
+fn most_aboard(game: Game, moves: [Move]) -> Int {
+  List.filled_by(moves.size + 1, made => played(game, moves[..made]).cards_aboard()).max() else 0
+}
+
+// Asks a copy of the adviser, so that it's the next hint each time.
+fn next_hint(adviser: Adviser, history: [Game], game: Game, budget: Int) -> Hint {
+  var later = copy adviser
+  later.budget = budget
+  later.hint(history, game)
+}
+
+// The adviser's latest hint had a win for that game of the walk. This goes back to each earlier one
+// with each boat that has room, and from there it also tries every other move.
+fn expect_walk_is_kept(adviser: Adviser, walk: Walk, reached: Int, game: Game) {
+  var follower = copy adviser
+  follower.budget = 0
+  var room = most_aboard(game, follow_hints(edit follower, walk.games[..reached], game))
+  for at in reverse 0..reached {
+    room = max(room, walk.games[at].cards_aboard())
+    for seats in max(room, walk.games[at].fewest_seats())..=4 {
+      earlier = walk.games[at].with_seats(seats)
+      for budget in [0, 1000] {
+        expect next_hint(adviser, walk.games[..at], earlier, budget) == :play(walk.moves[at])
+      }
+
+      for move in earlier.legal_moves() {
+        later = played(earlier, [move])
+        if later.is_won() { continue }
+        hint = next_hint(adviser, walk.games[..at] + [earlier], later, 0)
+        expect hint is :play(_) | :lost(1) | :unsure(1)
+      }
+    }
+  }
+}
+
+// The budget varies, so a win may be new or known, and may be this game's or an earlier one's.
+test "once a hint has a win, the moves that led to it are part of it" (seed: u64) {
+  var solver = Solver.new(6), generator = random.new(seed)
+  dealt = small_win(seed, 4, edit solver)
+  var adviser = Adviser.new(dealt, solver, 0)
+  for _ in 0..3 {
+    walk = random_walk(dealt.game, edit generator)
+    reached = generator.below(walk.games.size)
+    game = walk.games[reached]
+    adviser.budget = [0, 5, 1000][generator.below(3)]
+    match adviser.hint(walk.games[..reached], game) {
+      :play(_) => expect_walk_is_kept(adviser, walk, reached, game)
+      :lost(back) | :lost_within(back) | :unsure(back) => {
+        // Going back along the solution is no new win.
+        kept = reached - back
+        if dealt.moves.first_items(kept) == walk.moves[..kept] { continue }
+        expect_walk_is_kept(adviser, walk, kept, walk.games[kept].with_seats(game.boat.size))
+      }
+    }
+  }
+}
