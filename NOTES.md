@@ -14,6 +14,7 @@
 6. A search stops at its budget, and its memory doesn't grow however long it runs.
 7. The same seed and budget always give the same deal, whatever the boat's size.
 8. A hinted move, typed as printed, is legal and leaves a game that I can win with the boat that I have now. Barring a collision, a hint says "no win" only if there's none with that boat, whichever boats were searched before it.
+9. If a hint gives a move and I then only undo, the next hint gives a move too, so long as my boat has room for the moves that I took back.
 
 ## Other rules
 - The budget is at least 1,000, since with much less the dealer might never find a deal. It applies to each shuffle, and to each of a hint's searches.
@@ -23,7 +24,10 @@
 - A move may leave out its target if just one pile takes the card. The boat is never chosen that way.
 - A line may hold several moves, so `8 b` is two moves and not `8b`. It stops at the first that can't be played, and keeps those before it.
 - A hint gives a move from a win that has passed the replay. If it finds none, it says how many moves to undo to reach one, and whether the budget ran out, either on this position or on an earlier one that might need fewer.
-- Hints keep their dead ends, the deal's win and the latest win that they found. They never send the player back past a position that either win goes through, whichever seats its cards are in, so long as the boat has room for the rest of that win.
+- Once a hint has a win, to give a move from or to send the player back to, the moves made to reach it count as part of it, back to the deal. Until a hint has another win, a hint in any of those positions gives the move that was made there, even where the solution has another.
+- A move from the solution is another win, and so is the same win reached by other moves. Being sent back along the solution is not.
+- Hints keep their dead ends and three wins, which they try in this order: the latest that a hint had, the latest that a search found, and the deal's. They never send the player back past a position that one of them goes through, whichever seats its cards are in.
+- A win counts only while the boat has room for the rest of it. Otherwise a hint goes on as it would without that win.
 - A collision may very rarely mislead a hint, but never into a losing move.
 - `solution` shows the win from the deal, wherever the player has got to.
 - `quit` says how to see the solution, and names the budget too if it isn't the default.

@@ -16,7 +16,10 @@ pub type Adviser {
   solver: Solver,
   pub readonly budget: Int,
   dealt: Win,
-  latest: Win,
+  // The latest win that a search found.
+  found: Win,
+  // The latest win that a hint had, from the deal on: the player's moves, and then the hint's.
+  advised: Win,
   // The latest games in which no smaller boat found a win. Trying those boats again would find
   // none either, and would empty the table.
   tried_smaller: List<Game> = [],
@@ -29,7 +32,7 @@ const max_tried_smaller = 2 * rules.column_count * rules.column_height
 pub fn Adviser.new(dealt: Win, take solver: Solver, budget: Int) -> Adviser {
   require budget >= 0
 
-  Adviser { solver, budget, dealt, latest: dealt }
+  Adviser { solver, budget, dealt, found: dealt, advised: dealt }
 }
 
 // `history` has the game before each move that led here, starting with the deal. Each has the boat
@@ -55,6 +58,7 @@ pub fn Adviser.hint(edit self, history: [Game], game: Game) -> Hint {
   match @judge_with_smaller_boats(game) {
     :won(win) => {
       proof winning.a_win_shows_it(after_move(game, win.moves[0]), win.moves[1..])
+      @advised = win.reached_through(history)
       :play(win.moves[0])
     }
     :dead_end => {
@@ -153,6 +157,11 @@ fn Adviser.way_back(edit self, history: [Game], seats: SeatCount) -> WayBack {
   }
 
   proof if is_shortest and not was_misled() { winning.lost_stays_lost(history[beyond..end], seats) }
+
+  // The solution is always kept, so going back along it is no reason to give up another win.
+  win = @known_win(history[winnable].with_seats(seats)) else panic("its win is still known")
+  whole = win.reached_through(history[..winnable])
+  if whole.moves != @dealt.moves { @advised = whole }
   WayBack { moves: history.size - winnable, is_shortest: is_shortest and is_rest_lost }
 }
 
@@ -165,14 +174,14 @@ fn Adviser.judge(edit self, game: Game) -> Verdict {
   if @known_win(game) is some(win) { return :won(win) }
   verdict = @solver.solve(game, @budget)
   proof if verdict is :won(win) { winning.a_win_shows_it(game, win.moves) }
-  if verdict is :won(win) { @latest = win }
+  if verdict is :won(win) { @found = win }
   verdict
 }
 
 fn Adviser.known_win(self, game: Game) -> Win? {
   claim if result is some(win) { win.game == game and winning.can_be_won(game) }
 
-  known = @latest.resumed_at(game) else @dealt.resumed_at(game)
+  known = @advised.resumed_at(game) else @found.resumed_at(game) else @dealt.resumed_at(game)
   proof if known is some(win) { winning.a_win_shows_it(game, win.moves) }
   known
 }

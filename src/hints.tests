@@ -1,4 +1,5 @@
 import random
+import ./cards
 import ./samples { can_be_won, from_boat, from_column, game_of, played, small_game, tight_game }
 
 // Returns the win for the first small game, from this seed on, that has one with one seat. A larger
@@ -354,10 +355,26 @@ fn expect_walk_is_kept(adviser: Adviser, walk: Walk, reached: Int, game: Game) {
   }
 }
 
+// Gives each card of a rank its own suit, as in a real pack, unless there are too many of them.
+fn with_suits(game: Game) -> Game? {
+  var suited = copy game, used = [0; 14]
+  used[game.flood.rank] = 1
+  used[game.ebb.rank] = 1
+  for edit column in suited.columns {
+    for edit card in column {
+      card.suit = try cards.Suit.all.get(used[card.rank])
+      used[card.rank] += 1
+    }
+  }
+
+  suited
+}
+
 // The budget varies, so a win may be new or known, and may be this game's or an earlier one's.
 test "once a hint has a win, the moves that led to it are part of it" (seed: u64) {
   var solver = Solver.new(6), generator = random.new(seed)
-  dealt = small_win(seed, 4, edit solver)
+  spades = small_win(seed, 4, edit solver)
+  dealt = Win.of(with_suits(spades.game) else return, spades.moves) else panic("suits don't matter")
   var adviser = Adviser.new(dealt, solver, 0)
   for _ in 0..3 {
     walk = random_walk(dealt.game, edit generator)
@@ -374,4 +391,25 @@ test "once a hint has a win, the moves that led to it are part of it" (seed: u64
       }
     }
   }
+}
+
+test "going back along the solution doesn't give up a win that needs a larger boat" {
+  (history, game) = with_two_seats(rescue())
+  var adviser = Adviser.new(rescued_deal(), Solver.new(4), 1000)
+  expect adviser.hint(history, game) is :play(_)
+  expect adviser.hint(history[..1], history[1].with_seats(1)) == :lost(1)
+  adviser.budget = 0
+  expect adviser.hint(history[..1], history[1]) == :play(rescue()[1])
+  expect adviser.hint([], history[0]) == :play(rescue()[0])
+}
+
+test "a move from the solution is another win, but the one that a search found is still known" {
+  (history, _) = with_two_seats(rescue())
+  var adviser = Adviser.new(rescued_deal(), Solver.new(4), 1000)
+  found = adviser.hint(history[..2], history[2])
+  adviser.budget = 0
+  solution = Hint.play(rescued_deal().moves[0])
+  expect adviser.hint([], history[0].with_seats(1)) == solution
+  expect adviser.hint([], history[0]) == solution
+  expect found is :play(_) and adviser.hint(history[..2], history[2]) == found
 }
