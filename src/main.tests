@@ -47,6 +47,13 @@ test "the boat has from one to four seats, and both kinds of help explain them" 
   })
 }
 
+test "help fits a terminal of 80 columns" with scenarios {
+  with_tool(() => {
+    printed = run_command("6", input: "help").stdout
+    expect printed.lines().filter(line => line.char_count() > 79) == []
+  })
+}
+
 test "each size of boat gets the same deal, counts and solution" with scenarios {
   with_tool(() => {
     one = run_command("2 --budget 10000 --solution").stdout
