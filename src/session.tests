@@ -322,3 +322,14 @@ test "however the seats were changed, the hints win, and so does the solution" (
   expect session.respond(solution.lines()[1..].map(line => line[5..8]).join(" "))
     .contains("You won, in {win.moves.size} moves!")
 }
+
+// A reply of one sentence or two can wrap and still be read, but these are laid out in columns.
+test "every page fits a terminal of 80 columns, whatever the game and the boat" (seed: u64) {
+  var solver = Solver.new(8), generator = random.new(seed)
+  :won(win) = solver.solve(Game.shuffled(seed), 1000) else return
+  var session = Session.new(win.with_seats(each(1..=4)), solver, 0, :plain)
+  meddle(edit session, edit generator)
+  for command in ["", "solution", "help"] {
+    expect session.respond(command).lines().filter(line => line.char_count() > 79) == []
+  }
+}
