@@ -29,6 +29,7 @@
 - Hints keep their dead ends and three wins, which they try in this order: the latest that a hint had, the latest that a search found, and the deal's. They never send the player back past a position that one of them goes through, whichever seats its cards are in.
 - A win counts only while the boat has room for the rest of it. Otherwise a hint goes on as it would without that win.
 - A collision may very rarely mislead a hint, but never into a losing move.
+- No line of `help`, the board or the solution is over 79 characters.
 - `solution` shows the win from the deal, wherever the player has got to.
 - `quit` says how to see the solution, and names the budget too if it isn't the default.
 - The program exits with 0 at a win, at `quit` or at the end of its input, with 1 if it can't read its input, and with 2 for a bad command line. If it can't write its output, it says so and exits with 101, or with 1 at a prompt. Nothing is saved.

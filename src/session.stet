@@ -8,20 +8,26 @@ import ./view { Style }
 import ./win { Win }
 
 pub const help = """
-  Clear the columns and the boat. Only the last card of a column is free, and suits don't matter.
-  The flood takes its own rank or the next one up, and the ebb its own rank or the next one down.
-  Ranks go round, from king to ace. Each seat in the boat holds any card until a pile can take it.
-  There's one seat, unless you type seats or start with --seats. More make the same deal easier.
-  With several, they're named w, x, y and z, and a card goes to the first that's empty.
+  Clear the columns and the boat. Only the last card of a column is free, and
+  suits don't matter. The flood takes its own rank or the next one up, and the
+  ebb its own rank or the next one down. Ranks go round, from king to ace.
+
+  Each seat in the boat holds any card until a pile can take it. There's one
+  seat, unless you type seats or start with --seats. More make the same deal
+  easier. With several, they're named w, x, y and z, and a card goes to the first
+  that's empty.
 
     3f  3e  3b   move column 3's card to the flood, the ebb or the boat
     bf  be       move the boat's only card to the flood or the ebb
     xf  xe  x    with several seats, move the card in seat x
-    3   b        move that card to the one pile that takes it. A line can hold several moves
+    3   b        move that card to the one pile that takes it. A line can hold
+                 several moves
     undo [N]     take back a move, or N of them (u)
     restart      go back to the deal
-    seats N      give the boat 1 to 4 seats and play on. A seat has to be empty to go
-    hint         show a winning move, or how far back the game can still be won (h)
+    seats N      give the boat 1 to 4 seats and play on. A seat has to be empty
+                 to go
+    hint         show a winning move, or how far back the game can still be
+                 won (h)
     solution     show how the deal is won
     help  quit   (? and q)
   """
