@@ -87,9 +87,10 @@ The proofs are about the code that runs, and hold for every size of boat.
 - Recording a dead end replaces just one entry, and none in that bucket took less work.
 - The tags and the queue never change a lookup's answer.
 - Clearing the table forgets everything, and the dealer starts each shuffle's search with an empty table.
+- A search with another size of boat than the last empties the table before it looks anything up, so it never uses a smaller boat's dead end.
 
 **Where the proofs stop**
-- They don't rule out that the table *misleads* a search, by calling a position a dead end when it can be won. Then "every line is a dead end" or "no win from here" may be wrong, or a hint may send you too far back. A key collision can do that, very rarely. So could a dead end left from a smaller boat: the table is emptied when a search has another size of boat than the last, but that's only tested.
+- They don't rule out that the table *misleads* a search, by calling a position a dead end when it can be won. Then "every line is a dead end" or "no win from here" may be wrong, or a hint may send you too far back. A key collision can do that, very rarely.
 - They're about calls that return. They don't show that the dealer ever finds a deal, or that nothing panics.
 - They take the shuffle and the Zobrist numbers as they are, and say nothing of how random they are.
 

@@ -78,6 +78,11 @@ pub fn Solver.solve(edit self, game: Game, budget: Int) -> Verdict {
     was_misled() or not winning.can_be_won(dead_end)
   }
 
+  // If the last search had another size of boat, the table is emptied before any lookup.
+  claim @seats == game.boat.size
+  claim game.boat.size == old @seats or Solver.forget returned _
+  claim before Solver.forget(_) { Solver.recalls never called }
+
   // A line that it finds always passes the replay.
   claim Win.of never returned none
 
