@@ -41,7 +41,13 @@ Type `8f`, `10e` or `1b` to move a column's card, and `bf` or `be` to move the b
 
 Type `seats 3`, or any number from 1 to 4, to change the boat and play on from where you are. It isn't a move, and `undo` and `restart` keep the new size. A card never changes seats, so a seat has to be empty to go, and `undo` won't put a card back in one that has gone. You can undo past that position, or bring the seat back first. Hints only send you back to where your present boat can win.
 
-A larger boat has many more positions to search, so an early hint is likelier to run out of budget. After a few random opening moves, about 1 in 70 did with two seats, and 1 in 8 with four. It then says so, and how many moves to undo to be sure.
+### Hints
+
+`hint` gives a winning move, or says how many moves to undo to reach a game that you can win. Once it has a win, the moves that you made to get there are part of it. If you take them back, hints give you those same moves, for as long as your boat has room and no hint has another win.
+
+A larger boat has many more positions to search. If that search runs out of budget, the hint tries each smaller boat that `seats` would allow, and gives you the move from the first that wins. If none does, it says that it ran out, and how many moves to undo to be sure. After up to six random opening moves, about 1 hint in 25 ran out with two seats, and 1 in 17 with four.
+
+**Asking again can take minutes, with any boat.** Each hint searches further, but some positions need scores of them, and there's no telling how many. On deal 942766, after `2f 3e 10b 2e` with one seat, it takes 74 hints and about a minute to hear "no win", and other positions take longer. The quick way out is the `undo` that the hint names, which always leaves a game that you can win.
 
 ## The dealer
 
