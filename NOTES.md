@@ -1,9 +1,8 @@
 # Notes
 
 ## Open questions
-- **Should `seats` be refused while a card is in a seat that would go?** The ticket says that play goes on, but that would lose the card, overfill the boat or move the card to another seat, against rule 2. So it's refused, even if an earlier seat is empty. Sliding the card there would need an exception to rule 2.
-- **Should `undo` be refused if it would put a card back in a seat that has gone?** The ticket says that earlier moves can be undone and that the size is kept, and there rule 2 forbids doing both. So just that `undo` is refused. It works again after `seats`, and a longer one can pass over it.
-- **What should a win say if it needed more seats than the boat ends with?** "You needed 3 of 2 seats" makes no sense, and a lower count would be untrue. So it says "You needed 3 seats, and finished with 2."
+- **Should a hint that ran out of budget give a move, if its look back finds a win through the present position?** That happens in about 3% of them at small budgets. The ticket has such a hint reply as it did, so it says "undo N to be sure", and the next hint gives the move at once.
+- **Should `--help` and the longest replies fit 80 columns too?** `--help` has two longer lines, and a refused `undo` or a `quit` that names the budget has one. The ticket names only `help`, and has other replies keep their words, so they're left to wrap.
 
 ## Rules that must always hold
 1. Every deal that I'm offered can be won: its solution wins when I type it as printed, whatever the boat's size. Changing the seats never changes the deal or its solution, which wins after a restart.
@@ -26,7 +25,7 @@
 - A hint gives a move from a win that has passed the replay. If it finds none, it says how many moves to undo to reach one, and whether the budget ran out, either on this position or on an earlier one that might need fewer.
 - Once a hint has a win, to give a move from or to send the player back to, the moves made to reach it count as part of it, back to the deal. Until a hint has another win, a hint in any of those positions gives the move that was made there, even where the solution has another.
 - A move from the solution is another win, and so is the same win reached by other moves. Being sent back along the solution is not.
-- Hints keep their dead ends and three wins, which they try in this order: the latest that a hint had, the latest that a search found, and the deal's. They never send the player back past a position that one of them goes through, whichever seats its cards are in.
+- Hints keep their dead ends and three wins, which they try in this order: the latest that a hint had, the latest that a search found, and the deal's. A hint never sends the player back past a position on one of the wins that it started with, whichever seats its cards are in.
 - A win counts only while the boat has room for the rest of it. Otherwise a hint goes on as it would without that win.
 - A collision may very rarely mislead a hint, but never into a losing move.
 - No line of `help`, the board or the solution is over 79 characters.
@@ -43,14 +42,14 @@ With two or more seats:
 - The board shows each seat's letter and card, and has a line below them for their marks, which may be empty.
 - Hints judge the game with the player's boat, and use no dead end that was found with another.
 - If that search runs out of budget, the hint tries each smaller boat that `seats` would allow, smallest first, each with the whole budget. It gives the first win's move, written for the player's boat, and later hints follow that win.
-- If none wins, the player's boat is searched again, and the hint goes on from that search. So a smaller boat never decides "no win", or how far to undo.
+- If none wins, the hint says that it ran out, and looks back with the player's boat. A smaller boat never decides "no win", or how far to undo.
 - Trying the smaller boats empties the table, and so loses what earlier hints had learned in any position. Asking again doesn't try them again, and gets further with the player's boat. That's remembered for the last 100 positions in which none won.
-- A win also says the most cards that were aboard at once, leaving out moves that were taken back, and counting those made before a change of size.
+- A win also says the most cards that were aboard at once, leaving out moves that were taken back, and counting those made before a change of size. If that's more than the boat ends with, it says "You needed 3 seats, and finished with 2."
 
 Changing the seats:
 - `seats N` has a line to itself. It gives the boat N seats, from 1 to 4, and prints the board and the line under it, even if the size is the same. All that's shown, refused or hinted from then on is for that size.
 - With anything else after it, or nothing, it prints "Type seats and a number from 1 to 4." The number is read as `undo`'s is, so `02` and `+2` are 2.
 - It isn't a move. A win doesn't count it, and `undo` and `restart` keep the new size.
-- Seats are added and removed at the end. If one that would go holds a card, nothing changes, and the reply names the card and the fewest seats that the boat can have.
-- An `undo` that would end with a card in a seat that the boat lacks changes nothing. The reply says how many seats it needs, and the next longer `undo` that needs no more than the boat has.
+- Seats are added and removed at the end. If one that would go holds a card, `seats` is refused, even if an earlier seat is empty. The reply names the card and the fewest seats that the boat can have.
+- An `undo` that would end with a card in a seat that the boat lacks is refused. The reply says how many seats it needs, and the next longer `undo` that needs no more than the boat has.
 - A hint sends the player back only to a position that `undo` accepts and that can be won with the boat as it is now. That may be later than one that's lost, if a larger boat got past it.

@@ -107,5 +107,7 @@ The proofs are about the code that runs, and hold for every size of boat.
 - That the built program's peak memory is under 16 MiB, and within 3 MiB at a budget of 40 million of what it is at one or two million, both in dealing and in a hint with four seats. And that each bucket fills one cache line. test/memory.py looks at both through Linux's /proc.
 - That ten million positions take at most ten seconds. The speeds given above, and how often hints run out of budget, were measured by hand.
 - That a hint gives a move when the search finds one, and that it knows a win whose cards are in other seats, or that was found with another boat.
+- That a hint which runs out of budget follows the smallest boat's win, and that asking again still gets further with your own.
+- That the moves which led to a hint's win count as part of it, so that a hint still gives a move after `undo`.
 - That `seats` gives the size that you typed whenever the cards allow it, and that the printed solution wins after that and a restart.
-- The shuffle, and all that's typed and shown. That includes the printed solution, the words of a hint and that it's asked about the game on your screen, which card `b` or a letter means, how far `undo N` and `restart` go, and the seats that a win needed.
+- The shuffle, and all that's typed and shown. That includes the printed solution, the width of `help` and the board, the words of a hint and that it's asked about the game on your screen, which card `b` or a letter means, how far `undo N` and `restart` go, and the seats that a win needed.
