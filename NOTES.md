@@ -42,7 +42,7 @@ With two or more seats:
 - The board shows each seat's letter and card, and has a line below them for their marks, which may be empty.
 - Hints judge the game with the player's boat, and use no dead end that was found with another.
 - If that search runs out of budget, the hint tries each smaller boat that `seats` would allow, smallest first, each with the whole budget. It gives the first win's move, written for the player's boat, and later hints follow that win.
-- If none wins, the hint says that it ran out, and looks back with the player's boat. A smaller boat never decides "no win", or how far to undo.
+- If none wins, the player's boat is searched once more, from an empty table. Unless that settles it, the hint says that it ran out, and looks back with the player's boat. A smaller boat never decides "no win", or how far to undo.
 - Trying the smaller boats empties the table, and so loses what earlier hints had learned in any position. Asking again doesn't try them again, and gets further with the player's boat. That's remembered for the last 100 positions in which none won.
 - A win also says the most cards that were aboard at once, leaving out moves that were taken back, and counting those made before a change of size. If that's more than the boat ends with, it says "You needed 3 seats, and finished with 2."
 
