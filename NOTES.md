@@ -1,9 +1,5 @@
 # Notes
 
-## Open questions
-- **Should a hint that ran out of budget give a move, if its look back finds a win through the present position?** That happens in about 3% of them at small budgets. The ticket has such a hint reply as it did, so it says "undo N to be sure", and the next hint gives the move at once.
-- **Should `--help` and the longest replies fit 80 columns too?** `--help` has two longer lines, and a refused `undo` or a `quit` that names the budget has one. The ticket names only `help`, and has other replies keep their words, so they're left to wrap.
-
 ## Rules that must always hold
 1. Every deal that I'm offered can be won: its solution wins when I type it as printed, whatever the boat's size. Changing the seats never changes the deal or its solution, which wins after a restart.
 2. The game takes every legal move and no other. The boat never holds more cards than it has seats, and no card is ever lost, copied or moved to another seat.
@@ -28,7 +24,8 @@
 - Hints keep their dead ends and three wins, which they try in this order: the latest that a hint had, the latest that a search found, and the deal's. A hint never sends the player back past a position on one of the wins that it started with, whichever seats its cards are in.
 - A win counts only while the boat has room for the rest of it. Otherwise a hint goes on as it would without that win.
 - A collision may very rarely mislead a hint, but never into a losing move.
-- No line of `help`, the board or the solution is over 79 characters.
+- A hint that ran out of budget says so, even if its look back then finds a win through the present position. The next hint gives the move.
+- No line of `help`, the board or the solution is over 79 characters. `--help` and a reply in sentences may be longer.
 - `solution` shows the win from the deal, wherever the player has got to.
 - `quit` says how to see the solution, and names the budget too if it isn't the default.
 - The program exits with 0 at a win, at `quit` or at the end of its input, with 1 if it can't read its input, and with 2 for a bad command line. If it can't write its output, it says so and exits with 101, or with 1 at a prompt. Nothing is saved.
