@@ -68,6 +68,27 @@ That's not a move. Type ? for help.
 [·] 49 cards left.
 END
 
+# A seat that holds a card can't go, and undo puts no card in one that has gone.
+check '6 --seats 2' 3395977779 <<END
+Deal 6 can be won (5,629 positions examined).
+> 1b 8b xf
+[2♣ ·] 49 cards left.
+> seats 1
+[2♣] 49 cards left.
+> undo
+That would leave 5♣ in seat x. Type seats 2 first, or undo 2 to go further back.
+> undo 2
+[2♣] 50 cards left.
+> restart
+[·] 50 cards left.
+> seats 2
+[· ·] 50 cards left.
+> 8b 1b wf
+[· 2♣] 49 cards left.
+> seats 1
+With 2♣ in seat x, the boat needs at least 2 seats.
+END
+
 # A second seat saves a game that has no moves.
 check '7' 2361039420 <<END
 Deal 7 can be won (8,521 positions examined).
@@ -101,6 +122,25 @@ The search finds no win from here. After undo 1, there is one.
 Play 9b, 9♣ to the boat.
 END
 
+# A hint goes back past the positions that needed a seat which has gone.
+check '6 --seats 3' 2634276485 <<END
+Deal 6 can be won (5,629 positions examined).
+> $(deal_6_first 36)
+[· · ·] 16 cards left.
+> 8f 10b 3b xf
+[A♠ · ·] 14 cards left.
+> seats 1
+[A♠] 14 cards left.
+> hint
+The search finds no win from here. After undo 4, there is one.
+> undo
+That would leave 5♥ in seat x. Type seats 2 first, or undo 2 to go further back.
+> undo 4
+[·] 16 cards left.
+> hint
+Play 9b, 9♣ to the boat.
+END
+
 # The solution stays the same, and wins after a restart.
 check '6' 4148412945 <<END
 Deal 6 can be won (5,629 positions examined).
@@ -124,4 +164,18 @@ Deal 6 can be won (5,629 positions examined).
 [·] 50 cards left.
 > $deal_6_solution
 [·] You won, in 53 moves!
+END
+
+# A win counts the seats that were needed before the boat shrank.
+check '6 --seats 3' 3567717408 <<END
+Deal 6 can be won (5,629 positions examined).
+> $(deal_6_first 43)
+[9♣ · ·] 10 cards left.
+> bf 10b 5b 9b ye 8f
+[A♠ K♠ ·] 7 cards left.
+> seats 2
+[A♠ K♠] 7 cards left.
+> 6f 1f xf bf 1f 9e 10e
+[· ·] You won, in 56 moves!
+You needed 3 seats, and finished with 2.
 END

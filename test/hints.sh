@@ -60,6 +60,31 @@ The search ran out of budget. Ask again to go on, or undo 4 to be sure.
 Play 7f, 10♠ to the flood.
 END
 
+# The budget runs out in the look back, so fewer moves may do.
+check '6 --budget 10000' 1558549882 <<END
+Deal 6 can be won (5,629 positions examined).
+> 10e 2b 8f
+[4♣] 48 cards left.
+> h
+The search finds no win from here. After undo 3, there is one.
+Fewer may do, but it ran out of budget. Ask again to go on.
+END
+
+# A hint that ran out says so, though its look back finds a win through the present position.
+check '266 --budget 5000' 1915488307 <<END
+Deal 266 can be won (1,988 positions examined).
+> 2f 1f 9f 7f
+[·] 46 cards left.
+> hint
+The search ran out of budget. Ask again to go on, or undo 3 to be sure.
+> hint
+Play 9f, 5♣ to the flood.
+> undo 3
+[·] 49 cards left.
+> hint
+Play 1f, 2♣ to the flood.
+END
+
 # The moves that led to a hint's win are part of it, even where the solution has another.
 check '24 --seats 3' 420053980 <<END
 Deal 24 can be won (374,384 positions examined).
@@ -113,4 +138,27 @@ Play 7e, 7♦ to the ebb.
 [·] 50 cards left.
 > hint
 Play 1f, 8♥ to the flood.
+END
+
+# Being sent back along the solution doesn't give up the hint's win.
+check '24 --seats 3' 1428159770 <<END
+Deal 24 can be won (374,384 positions examined).
+> 6f 5f 1e 1f 7f 7b
+[6♥ · ·] 45 cards left.
+> hint
+Play 7e, 7♦ to the ebb.
+> restart
+[· · ·] 50 cards left.
+> seats 1
+[·] 50 cards left.
+> 2b
+[2♠] 50 cards left.
+> hint
+The search finds no win from here. After undo 1, there is one.
+> undo
+[·] 50 cards left.
+> seats 3
+[· · ·] 50 cards left.
+> hint
+Play 6f, 8♣ to the flood.
 END
