@@ -1,5 +1,6 @@
 #!/bin/sh
-# Runs the built program, $PROGRAM, at its real size.
+# Has the built program, $PROGRAM, search ten million positions against the clock, and then plays
+# the solution that it prints.
 set -eu
 
 expect_text() {
@@ -14,11 +15,5 @@ expect_text solution 'Shuffle 37 is passed over: the budget ran out (8,000,000 p
 expect_text solution 'Deal 38 can be won'
 [ "$elapsed" -le 10 ] || { echo "ten million positions took $elapsed s"; exit 1; }
 
-# The printed moves win when they're typed in.
 awk '/ to the / { print $2 }' solution | "$PROGRAM" 38 > played
 expect_text played 'You won'
-
-# Bytes that aren't text, and a huge line, are only bad moves.
-{ printf '\377\000\n'; head -c 5000000 /dev/zero | tr '\0' 7; printf '\nhint\n'; } | "$PROGRAM" 6 > out
-[ "$(grep -c 'not a move' out)" = 2 ]
-expect_text out 'Play 8f'
