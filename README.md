@@ -60,12 +60,11 @@ Most of a search's time is spent waiting for memory. So a byte of each entry's k
 | In src/ | What it has |
 |-|-|
 | cards, rules, win | The plain rules, and the replay that a solution has to pass |
-| winning | For proofs only: what it means that a game can be won, and which moves are worth trying |
 | position, search | The packed position and its key, and the search |
 | buckets, dead_ends | The table, and the tags and the queue in front of it |
 | dealer, hints | The two users of the search |
 | notation, view, session, main | What's typed and shown |
-| proofs/ | Lemmas, which you can skip |
+| proofs/ | What it means that a game can be won, and lemmas |
 
 ## How sure it is
 

@@ -2,7 +2,7 @@
 import ./rules { Game, Move, SeatCount, after_move, is_legal, is_line_of_play }
 import ./search { Solver, Verdict, was_misled }
 import ./win { Win }
-import ./winning { can_be_won_with }
+import ./proofs/winnability { can_be_won_with }
 
 pub type Hint =
   | play(Move)
@@ -41,7 +41,7 @@ pub fn Adviser.hint(edit self, history: [Game], game: Game) -> Hint {
   require not game.is_won()
   proved require is_line_of_play(history)
   claim if result is :play(move) {
-    is_legal(game, move) and winning.can_be_won(after_move(game, move))
+    is_legal(game, move) and winnability.can_be_won(after_move(game, move))
   }
 
   // Undoing that many moves is possible with this boat, and enough.
@@ -50,14 +50,14 @@ pub fn Adviser.hint(edit self, history: [Game], game: Game) -> Hint {
   }
 
   // Undoing fewer wouldn't be.
-  claim if result is :lost(_) | :lost_within(_) { was_misled() or not winning.can_be_won(game) }
+  claim if result is :lost(_) | :lost_within(_) { was_misled() or not winnability.can_be_won(game) }
   claim if result is :lost(back) {
     was_misled() or are_lost(history[history.size - back + 1..], game.boat.size)
   }
 
   match @judge_with_smaller_boats(game) {
     :won(win) => {
-      proof winning.a_win_shows_it(after_move(game, win.moves[0]), win.moves[1..])
+      proof winnability.a_win_shows_it(after_move(game, win.moves[0]), win.moves[1..])
       @advised = win.reached_through(history)
       :play(win.moves[0])
     }
@@ -73,7 +73,7 @@ pub fn Adviser.hint(edit self, history: [Game], game: Game) -> Hint {
 // dead end shows nothing.
 fn Adviser.judge_with_smaller_boats(edit self, game: Game) -> Verdict {
   claim if result is :won(win) { win.game == game }
-  claim if result is :dead_end { was_misled() or not winning.can_be_won(game) }
+  claim if result is :dead_end { was_misled() or not winnability.can_be_won(game) }
 
   verdict = @judge(game)
   has_spare_seat = game.fewest_seats() < game.boat.size
@@ -129,7 +129,7 @@ fn Adviser.way_back(edit self, history: [Game], seats: SeatCount) -> WayBack {
 
       if verdict is :cut_short { is_rest_lost = false }
       proof if is_rest_lost and not was_misled() {
-        winning.lost_stays_lost(history[gap + 1..beyond], seats)
+        winnability.lost_stays_lost(history[gap + 1..beyond], seats)
       }
     }
 
@@ -156,7 +156,9 @@ fn Adviser.way_back(edit self, history: [Game], seats: SeatCount) -> WayBack {
     }
   }
 
-  proof if is_shortest and not was_misled() { winning.lost_stays_lost(history[beyond..end], seats) }
+  proof if is_shortest and not was_misled() {
+    winnability.lost_stays_lost(history[beyond..end], seats)
+  }
 
   // The solution is always kept, so going back along it is no reason to give up another win.
   win = @known_win(history[winnable].with_seats(seats)) else panic("its win is still known")
@@ -168,20 +170,20 @@ fn Adviser.way_back(edit self, history: [Game], seats: SeatCount) -> WayBack {
 // A win that's already known comes first, so a player who follows the hints is never let down by
 // the budget or by a collision.
 fn Adviser.judge(edit self, game: Game) -> Verdict {
-  claim if result is :won(win) { win.game == game and winning.can_be_won(game) }
-  claim if result is :dead_end { was_misled() or not winning.can_be_won(game) }
+  claim if result is :won(win) { win.game == game and winnability.can_be_won(game) }
+  claim if result is :dead_end { was_misled() or not winnability.can_be_won(game) }
 
   if @known_win(game) is some(win) { return :won(win) }
   verdict = @solver.solve(game, @budget)
-  proof if verdict is :won(win) { winning.a_win_shows_it(game, win.moves) }
+  proof if verdict is :won(win) { winnability.a_win_shows_it(game, win.moves) }
   if verdict is :won(win) { @found = win }
   verdict
 }
 
 fn Adviser.known_win(self, game: Game) -> Win? {
-  claim if result is some(win) { win.game == game and winning.can_be_won(game) }
+  claim if result is some(win) { win.game == game and winnability.can_be_won(game) }
 
   known = @advised.resumed_at(game) else @found.resumed_at(game) else @dealt.resumed_at(game)
-  proof if known is some(win) { winning.a_win_shows_it(game, win.moves) }
+  proof if known is some(win) { winnability.a_win_shows_it(game, win.moves) }
   known
 }

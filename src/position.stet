@@ -16,7 +16,7 @@ part proofs/position
 import random
 import ./cards { Card, Rank }
 import ./rules { Game, Move, Target, after_move, seats_with }
-import ./winning { is_worth_trying }
+import ./proofs/winnability { is_worth_trying }
 
 // The columns' spots come first, each column's from the bottom up.
 const first_boat_spot = rules.column_count * rules.column_height
@@ -370,7 +370,7 @@ pub inline fn Layout.after<room>(self, position: Position<room>, step: Step) -> 
   proof {
     step_moves_its_card(position.game, step)
     twins_are_counted(self, position, step)
-    winning.seats_follow(position.game, move_of(position.game, step))
+    winnability.seats_follow(position.game, move_of(position.game, step))
     key_follows(self, position, step)
     free_spots_follow(self, position, step)
     layout_still_fits(self, position.game, move_of(position.game, step))
@@ -567,7 +567,7 @@ pub spec fn step_for(game: Game, move: Move) -> Step {
 
   require is_worth_trying(game, move)
   claim is_step(game, result)
-  claim winning.are_alike(after_move(game, move), after_move(game, move_of(game, result)))
+  claim winnability.are_alike(after_move(game, move), after_move(game, move_of(game, result)))
 
   rank = rules.moved_card(game, move)?.rank else never
   from = match move.from {
@@ -584,6 +584,6 @@ pub spec fn step_for(game: Game, move: Move) -> Step {
   step = Step { kind, from }
   prove is_free(game, from) and lying_at(game, from)?.rank == rank
   prove rules.moved_card(game, move_of(game, step))?.rank == rank
-  proof winning.moves_keep_alike(game, game, move, move_of(game, step))
+  proof winnability.moves_keep_alike(game, game, move, move_of(game, step))
   step
 }

@@ -9,7 +9,7 @@ import ./dead_ends { DeadEnds }
 import ./position { Kind, Layout, Position, Step, is_step, key_from_scratch, move_of, step_for }
 import ./rules { Game, Move, after_move }
 import ./win { Win }
-import ./winning
+import ./proofs/winnability
 
 // Each card in the columns moves at most twice, and each in the boat once.
 const longest_line = 2 * rules.column_count * rules.column_height + rules.max_seats
@@ -73,9 +73,9 @@ pub fn Solver.solve(edit self, game: Game, budget: Int) -> Verdict {
   claim if result is :cut_short { @examined == budget }
 
   // Unless the table misleads it, it neither reports nor records a dead end that could be won.
-  claim if result is :dead_end { was_misled() or not winning.can_be_won(game) }
+  claim if result is :dead_end { was_misled() or not winnability.can_be_won(game) }
   claim before Solver.remember(_, _, dead_end, _) {
-    was_misled() or not winning.can_be_won(dead_end)
+    was_misled() or not winnability.can_be_won(dead_end)
   }
 
   // If the last search had another size of boat, the table is emptied before any lookup.
@@ -148,9 +148,9 @@ simd fn Solver.explore<room>(edit self, position: Position<room>) -> Outcome {
   claim before DeadEnds.record(_, _, _) { Solver.explore never returned :cut_short }
 
   claim if result == :won { @has_line_for(position.game) } else { @line_size == 0 }
-  claim if result == :dead_end { was_misled() or not winning.can_be_won(position.game) }
+  claim if result == :dead_end { was_misled() or not winnability.can_be_won(position.game) }
   claim before Solver.remember(_, _, dead_end, _) {
-    was_misled() or not winning.can_be_won(dead_end)
+    was_misled() or not winnability.can_be_won(dead_end)
   }
 
   if position.is_won() { return :won }
@@ -195,7 +195,7 @@ inline fn Solver.try_steps<room>(edit self, position: Position<room>, kind: Kind
   }
 
   claim before Solver.remember(_, _, dead_end, _) {
-    was_misled() or not winning.can_be_won(dead_end)
+    was_misled() or not winnability.can_be_won(dead_end)
   }
 
   for step in @layout.steps(position, kind) {
@@ -254,5 +254,5 @@ inline fn Solver.remember(edit self, key: u64, _game: ProofOnly<Game>, examined:
 
 // The table said that a game was a dead end, though it can be won. That takes a key collision.
 pub spec fn was_misled() -> Bool {
-  any Solver.recalls(_, _, game) returned true { winning.can_be_won(game) }
+  any Solver.recalls(_, _, game) returned true { winnability.can_be_won(game) }
 }

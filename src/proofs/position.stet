@@ -80,7 +80,7 @@ proof fn reach_is_known(
   spec blockers = layout.blocks_flood[game.flood.rank] | layout.blocks_ebb[game.ebb.rank]
   spec above = game.columns[index].size - 1 - depth
   claim is_within_reach(blockers, column_spot(index, depth), seats)
-    == any on_top in above + 1..=above + seats { winning.is_wanted(game, index, on_top) }
+    == any on_top in above + 1..=above + seats { winnability.is_wanted(game, index, on_top) }
 
   if seats == 0 { return }
   spot = column_spot(index, depth)
@@ -163,7 +163,7 @@ proof fn free_spots_follow<room>(layout: Layout, position: Position<room>, step:
 
   free_card_is_known(layout, position.game, step.from)
   step_moves_its_card(position.game, step)
-  winning.seats_follow(position.game, move_of(position.game, step))
+  winnability.seats_follow(position.game, move_of(position.game, step))
 }
 
 // A card that enters the boat adds its number to the key.
@@ -240,7 +240,7 @@ proof fn key_follows<room>(layout: Layout, position: Position<room>, step: Step)
 
   rank = lying_at(game, step.from)?.rank else return
   twins_are_counted(layout, position, step)
-  winning.seats_follow(game, move_of(game, step))
+  winnability.seats_follow(game, move_of(game, step))
   if step.kind == :stow {
     one_twin_more(game, later, rank, cards.king)
   } else if step.from >= first_boat_spot {

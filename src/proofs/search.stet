@@ -2,7 +2,7 @@
 part of search
 
 spec fn fails_to_win(game: Game, step: Step) -> Bool {
-  not is_step(game, step) or not winning.can_be_won(after_move(game, move_of(game, step)))
+  not is_step(game, step) or not winnability.can_be_won(after_move(game, move_of(game, step)))
 }
 
 proof fn no_step_wins(game: Game) {
@@ -11,25 +11,27 @@ proof fn no_step_wins(game: Game) {
     every from in 0..64 { fails_to_win(game, Step { kind, from }) }
   }
 
-  claim not winning.can_be_won(game)
+  claim not winnability.can_be_won(game)
 
   prove every move: Move {
-    if winning.is_worth_trying(game, move) { not winning.can_be_won(after_move(game, move)) }
+    if winnability.is_worth_trying(game, move) {
+      not winnability.can_be_won(after_move(game, move))
+    }
   } by {
     step = step_for(game, move)
-    if winning.can_be_won(after_move(game, move)) {
-      winning.seats_make_no_difference(
+    if winnability.can_be_won(after_move(game, move)) {
+      winnability.seats_make_no_difference(
         after_move(game, move),
         after_move(game, move_of(game, step)),
       )
     }
   }
 
-  winning.no_win_is_lost(game)
+  winnability.no_win_is_lost(game)
 }
 
 spec fn Solver.has_line_for(self, game: Game) -> Bool {
-  @line_size <= min(winning.most_moves(game), longest_line)
+  @line_size <= min(winnability.most_moves(game), longest_line)
     and has_no_gaps(@line[..@line_size])
     and rules.wins(game, moves_of(game, @line[..@line_size]))
 }

@@ -1,9 +1,9 @@
 // What it means that a game can be won, and why the search needn't try every move to the boat.
 // This is all proof, and none of it is built.
-import ./cards { Rank }
-import ./rules {
+import ../cards { Rank }
+import ../rules {
   ColumnIndex, Game, Move, SeatCount, after_move, fits, resized, first_empty_seat, is_cleared,
-  is_legal, moved_card, seats_with, wins,
+  is_legal, max_seats, moved_card, seats_with, wins,
 }
 
 pub spec fn can_be_won(game: Game) -> Bool {
@@ -66,7 +66,8 @@ proof fn no_move_saves(earlier: Game, later: Game, seats: SeatCount) {
   claim not can_be_won_with(later, seats)
 
   prove every move: Move {
-    if is_legal(earlier, move) and resized(after_move(earlier, move), 4) == resized(later, 4) {
+    if is_legal(earlier, move)
+        and resized(after_move(earlier, move), max_seats) == resized(later, max_seats) {
       not can_be_won_with(later, seats)
     }
   } by {
