@@ -3,7 +3,6 @@ import random
 
 pub const ace = 1
 pub const king = 13
-pub const pack_size = 52
 
 pub type Rank = Int where ace <= it <= king
 

@@ -19,6 +19,8 @@ const table_index_bits = 17
 
 pub type Verdict = won(Win) | dead_end | cut_short
 
+// A verdict without its Win, for use inside the search, which allocates nothing. The winning steps
+// are left in the solver's `line`, and only `solve` makes a Win of them.
 type Outcome = won | dead_end | cut_short
 
 pub type Solver {

@@ -12,7 +12,7 @@ pub fn Win.of(game: Game, moves: [Move]) -> Win? {
   if is_winning(game, moves) { Win { game, moves } } else { none }
 }
 
-pub fn is_winning(game: Game, moves: [Move]) -> Bool {
+fn is_winning(game: Game, moves: [Move]) -> Bool {
   claim result == wins(game, moves)
 
   var replayed = game
