@@ -79,9 +79,7 @@ fn Adviser.judge_with_smaller_boats(edit self, game: Game) -> Verdict {
   has_spare_seat = game.fewest_seats() < game.boat.size
   if verdict is not :cut_short or not has_spare_seat or @tried_smaller.has(game) { return verdict }
   for seats in game.fewest_seats()..game.boat.size {
-    if @judge(game.with_seats(seats)) is :won(win) {
-      return :won(win.resumed_at(game) else panic("more seats lose no win"))
-    }
+    if @judge(game.with_seats(seats)) is :won(win) { return :won(win.with_seats(game.boat.size)) }
   }
 
   if @tried_smaller.size == max_tried_smaller { _ = @tried_smaller.remove(0) }

@@ -1,4 +1,5 @@
 // A game together with moves that win it. The only way to get one is to pass the replay.
+import ./proofs/more_seats { more_seats_lose_no_win }
 import ./rules { Game, Move, SeatCount, wins }
 
 pub type Win { pub readonly game: Game, pub readonly moves: List<Move> }
@@ -26,13 +27,13 @@ fn is_winning(game: Game, moves: [Move]) -> Bool {
   replayed.is_won()
 }
 
-// A win with one seat is also a win with more, by the very same moves.
+// A win is also a win with more seats, by the very same moves.
 pub fn Win.with_seats(self, seats: SeatCount) -> Win {
-  require @game.boat.size == 1
+  require seats >= @game.boat.size
   claim result.game == @game.with_seats(seats) and result.moves == @moves
   claim Win.of never returned none
 
-  proof more_seats_lose_no_win(@game, @game.with_seats(seats), @moves)
+  proof more_seats_lose_no_win(@game, seats, @moves)
   Win.of(@game.with_seats(seats), @moves) else panic("more seats lose no win")
 }
 
@@ -106,16 +107,4 @@ fn reseated(moves: [Move], model: Game, game: Game) -> List<Move>? {
   }
 
   followed
-}
-
-// The moves never use the other seats.
-proof fn more_seats_lose_no_win(one: Game, larger: Game, moves: [Move]) {
-  require wins(one, moves), one.boat.size == 1, larger.boat[0] == one.boat[0]
-  require (larger.columns, larger.flood, larger.ebb) == (one.columns, one.flood, one.ebb)
-  require every seat in 1..larger.boat.size { larger.boat[seat] is none }
-  decreases moves.size
-  claim wins(larger, moves)
-
-  move = moves.first() else return
-  more_seats_lose_no_win(rules.after_move(one, move), rules.after_move(larger, move), moves[1..])
 }

@@ -1,4 +1,5 @@
 import ./samples { from_boat, from_column, game_of }
+import ./search
 
 test "only legal moves that clear the table are a win" {
   game = game_of(5, 12, ["67"])
@@ -59,6 +60,15 @@ test "a win is resumed with any boat that has room for the rest of it" {
   expect whole.resumed_at(game.with_seats(each(2, 4)))?.moves == moves
   expect whole.resumed_at(game) is none
   expect whole.resumed_at(samples.played(whole.game, moves[..4]).with_seats(1))?.moves == moves[4..]
+}
+
+test "a win with any boat is a win with a larger one, by the same moves" (seed: u64) {
+  seats = each(1..=4)
+  var solver = search.Solver.new(8)
+  :won(win) = solver.solve(samples.tight_game(seed).with_seats(seats), 10_000) else return
+  for more in seats..=4 {
+    expect win.with_seats(more) == Win.of(win.game.with_seats(more), win.moves)
+  }
 }
 
 test "a win takes in the moves that led to it, whatever boat each was made with" {
