@@ -1,11 +1,51 @@
 import random
 import ./samples { from_boat, from_column, game_of, played, spade, tight_game }
 
+fn session_with(game: Game, solution: [Move], budget: Int = 1000) -> Session {
+  Session.new(Win.of(game, solution) else panic("these win"), Solver.new(4), budget, :plain)
+}
+
 // The 7 has to go in the boat.
-fn new_session(seats: rules.SeatCount = 1) -> Session {
-  game = game_of(5, 12, ["67", "J"]).with_seats(seats)
+fn new_session(seats: SeatCount = 1) -> Session {
   moves = [from_column(1, :boat), from_column(1, :flood), from_boat(:flood), from_column(2, :ebb)]
-  Session.new(Win.of(game, moves) else panic("these win"), Solver.new(4), 1000, :plain)
+  session_with(game_of(5, 12, ["67", "J"]).with_seats(seats), moves)
+}
+
+// The ebb takes each card of this one column in turn, and the flood would take a 6 too.
+fn session_for_ebb(column: Str, seats: SeatCount) -> Session {
+  moves = List.filled(column.size, from_column(1, :ebb))
+  session_with(game_of(5, 7, [column]).with_seats(seats), moves)
+}
+
+// Putting the 5 in the boat and playing on leaves it stranded there.
+fn stranding_session(budget: Int = 1000) -> Session {
+  moves = [1, 2, 1].map(number => from_column(number, :flood))
+  session_with(game_of(5, 1, ["75", "6"]), moves, budget)
+}
+
+// Returns none unless a search wins the game. The hints take over its dead ends, as in a real game.
+fn solved_session(game: Game, seats: SeatCount, budget: Int, hint_budget: Int) -> Session? {
+  var solver = Solver.new(8)
+  :won(win) = solver.solve(game, budget) else return none
+  Session.new(win.with_seats(seats), solver, hint_budget, :plain)
+}
+
+fn tight_session(seed: u64, seats: SeatCount) -> Session? {
+  solved_session(tight_game(seed), seats, budget: 10_000, hint_budget: 10_000)
+}
+
+// Goes back if the first hint says to, and then types each hint's move until the game is won.
+fn win_by_hints(edit session: Session) {
+  if session.respond("hint").cut_text("After ").1 is some(advice) {
+    _ = session.respond(advice.cut(',').0)
+  }
+
+  while not session.is_over() {
+    made = session.history.size
+    advice = session.respond("hint").strip_prefix("Play ") else panic("the win was lost")
+    _ = session.respond(advice.cut(',').0)
+    expect session.history.size == made + 1
+  }
 }
 
 test "a game is played to its end, in either case and with or without targets" {
@@ -31,18 +71,14 @@ table Ending | seats: Int | last_line: Str {
 test "a win counts the seats that were needed before the boat changed" {
   ending = each(Ending.all)
   game = game_of(5, 12, ["678", "J"]).with_seats(3)
-  var solver = Solver.new(4)
-  :won(win) = solver.solve(game, 1000) else panic("it can be won")
-  var session = Session.new(win, solver, 1000, :plain)
+  var session = solved_session(game, 3, budget: 1000, hint_budget: 1000) else panic("it can be won")
   _ = session.respond("1b 1b 1b y x 2e")
   _ = session.respond("seats {ending.seats}")
   expect session.respond("b").lines().last() == ending.last_line
 }
 
 test "moves that were taken back need no seats" {
-  game = game_of(5, 7, ["66"]).with_seats(2)
-  win = Win.of(game, [from_column(1, :ebb), from_column(1, :ebb)]) else panic("these win")
-  var session = Session.new(win, Solver.new(4), 1000, :plain)
+  var session = session_for_ebb("66", seats: 2)
   _ = session.respond("1b 1b")
   _ = session.respond(each("undo 2", "restart"))
   expect session.respond("1f 1f").ends_with("You won, in 2 moves!\nYou needed 0 of 2 seats.")
@@ -102,9 +138,7 @@ test "b is the only card aboard, whichever seat it's in, and undo gives each its
 }
 
 test "the choice of piles names a seat only if there are several cards aboard" {
-  game = game_of(5, 7, ["67"]).with_seats(2)
-  win = Win.of(game, [from_column(1, :ebb), from_column(1, :ebb)]) else panic("these win")
-  var session = Session.new(win, Solver.new(4), 1000, :plain)
+  var session = session_for_ebb("67", seats: 2)
   _ = session.respond("1b 1b")
   expect session.respond("x") == "Both piles take 6♠, so type xf or xe."
   _ = session.respond("we")
@@ -112,8 +146,7 @@ test "the choice of piles names a seat only if there are several cards aboard" {
 }
 
 test "the player chooses when both piles take a card" {
-  win = Win.of(game_of(5, 7, ["6"]), [from_column(1, :ebb)]) else panic("this wins")
-  var session = Session.new(win, Solver.new(4), 1000, :plain)
+  var session = session_for_ebb("6", seats: 1)
   expect session.respond("1") == "Both piles take 6♠, so type 1f or 1e."
 }
 
@@ -138,12 +171,7 @@ test "undo and restart go back" {
 }
 
 test "a player with no moves is told so" {
-  win = Win.of(game_of(5, 1, ["75", "6"]), [
-    from_column(1, :flood),
-    from_column(2, :flood),
-    from_column(1, :flood),
-  ])
-  var session = Session.new(win else panic("these win"), Solver.new(4), 1000, :plain)
+  var session = stranding_session()
   expect session.respond("1b 2f 1f")
     .ends_with("1 card left, and no moves. Try hint, undo or restart.")
 }
@@ -187,13 +215,11 @@ test "a hint gives a move, or how many to undo" {
   _ = session.respond("2e")
   expect session.respond("h") == "Play 1b, 7♠ to the boat."
 
-  moves = [from_column(1, :flood), from_column(2, :flood), from_column(1, :flood)]
-  win = Win.of(game_of(5, 1, ["75", "6"]), moves) else panic("these win")
-  session = Session.new(win, Solver.new(4), 1000, :plain)
+  session = stranding_session()
   _ = session.respond("1b 2f 1f")
   expect session.respond("h") == "The search finds no win from here. After undo 2, there is one."
 
-  session = Session.new(win, Solver.new(4), 0, :plain)
+  session = stranding_session(budget: 0)
   _ = session.respond("1b")
   expect session.respond("h")
     == "The search ran out of budget. Ask again to go on, or undo 1 to be sure."
@@ -201,24 +227,14 @@ test "a hint gives a move, or how many to undo" {
 
 test "after any moves, doing what the hints print wins the game" (seed: u64) {
   seats = each(1..=4)
-  var solver = Solver.new(8), generator = random.new(seed)
-  :won(win) = solver.solve(tight_game(seed), 10_000) else return
-  var session = Session.new(win.with_seats(seats), solver, 10_000, :plain)
+  var session = tight_session(seed, seats) else return
+  var generator = random.new(seed)
   for _ in 0..generator.below(10) {
     move = generator.choice(session.game.legal_moves()) else break
     _ = session.respond(typed(move, seats))
   }
 
-  if session.respond("hint").cut_text("After ").1 is some(advice) {
-    _ = session.respond(advice.cut(',').0)
-  }
-
-  while not session.is_over() {
-    made = session.history.size
-    advice = session.respond("hint").strip_prefix("Play ") else panic("the win was lost")
-    _ = session.respond(advice.cut(',').0)
-    expect session.history.size == made + 1
-  }
+  win_by_hints(edit session)
 }
 
 test "seats shows the game with that boat, and isn't a move" {
@@ -301,33 +317,23 @@ fn meddle(edit session: Session, edit generator: random.Rng) {
 }
 
 test "however the seats were changed, the hints win, and so does the solution" (seed: u64) {
-  var solver = Solver.new(8), generator = random.new(seed)
-  :won(win) = solver.solve(tight_game(seed), 10_000) else return
-  var session = Session.new(win.with_seats(each(1..=4)), solver, 10_000, :plain)
+  var session = tight_session(seed, each(1..=4)) else return
+  var generator = random.new(seed)
   solution = session.respond("solution")
+  length = session.dealt.moves.size
   meddle(edit session, edit generator)
-  if session.respond("hint").cut_text("After ").1 is some(advice) {
-    _ = session.respond(advice.cut(',').0)
-  }
-
-  while not session.is_over() {
-    made = session.history.size
-    advice = session.respond("hint").strip_prefix("Play ") else panic("the win was lost")
-    _ = session.respond(advice.cut(',').0)
-    expect session.history.size == made + 1
-  }
-
+  win_by_hints(edit session)
   expect session.respond("solution") == solution
   _ = session.respond("restart")
   expect session.respond(solution.lines()[1..].map(line => line[5..8]).join(" "))
-    .contains("You won, in {win.moves.size} moves!")
+    .contains("You won, in {length} moves!")
 }
 
 // A reply of one sentence or two can wrap and still be read, but these are laid out in columns.
 test "every page fits a terminal of 80 columns, whatever the game and the boat" (seed: u64) {
-  var solver = Solver.new(8), generator = random.new(seed)
-  :won(win) = solver.solve(Game.shuffled(seed), 1000) else return
-  var session = Session.new(win.with_seats(each(1..=4)), solver, 0, :plain)
+  deal = Game.shuffled(seed)
+  var session = solved_session(deal, each(1..=4), budget: 1000, hint_budget: 0) else return
+  var generator = random.new(seed)
   meddle(edit session, edit generator)
   for command in ["", "solution", "help"] {
     expect session.respond(command).lines().filter(line => line.char_count() > 79) == []
