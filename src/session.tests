@@ -34,19 +34,17 @@ fn tight_session(seed: u64, seats: SeatCount) -> Session? {
   solved_session(tight_game(seed), seats, budget: 10_000, hint_budget: 10_000)
 }
 
-// Goes back if the first hint says to, and then types each hint's move until the game is won.
-fn win_by_hints(edit session: Session) {
-  if session.respond("hint").cut_text("After ").1 is some(advice) {
-    _ = session.respond(advice.cut(',').0)
+// Names a seat by its letter, unless it's the one seat of a boat without letters.
+fn typed(move: Move, seats: Int) -> Text {
+  from = match move.from {
+    :column(index) => "{index + 1}"
+    :seat(seat) => if seats == 1 and seat == 0 { "b" } else { "wxyz"[seat..seat + 1] }
   }
 
-  while not session.is_over() {
-    made = session.history.size
-    advice = session.respond("hint").strip_prefix("Play ") else panic("the win was lost")
-    _ = session.respond(advice.cut(',').0)
-    expect session.history.size == made + 1
-  }
+  from + move.to.name[..1]
 }
+
+// Moves
 
 test "a game is played to its end, in either case and with or without targets" {
   var session = new_session()
@@ -55,34 +53,48 @@ test "a game is played to its end, in either case and with or without targets" {
   expect session.respond("b").ends_with("\n\nYou won, in 4 moves!") and session.is_over()
 }
 
-test "a win with a larger boat says the most cards that were aboard at once" {
-  expect new_session(4).respond("1b 1b x 2b w x").ends_with("6 moves!\nYou needed 2 of 4 seats.")
-  expect new_session(3).respond("1b 1b 2b x w y").ends_with("!\nYou needed 3 of 3 seats.")
-  expect new_session(2).respond("2b b 1b 1f b").ends_with("!\nYou needed 1 of 2 seats.")
+test "b is the only card aboard, whichever seat it's in, and undo gives each its seat back" {
+  var session = new_session(3)
+  _ = session.respond("2b 1b 1b w y")
+  expect session.game.boat == [none, spade(7), none]
+  expect session.respond("b").contains("You won")
+  _ = session.respond("undo 2")
+  expect session.game.boat == [none, spade(7), spade(6)]
 }
 
-table Ending | seats: Int | last_line: Str {
-  one        | 1          | "You won, in 7 moves!"
-  too_few    | 2          | "You needed 3 seats, and finished with 2."
-  enough     | 3          | "You needed 3 of 3 seats."
-  spare      | 4          | "You needed 3 of 4 seats."
+test "the player chooses when both piles take a card" {
+  var session = session_for_ebb("6", seats: 1)
+  expect session.respond("1") == "Both piles take 6♠, so type 1f or 1e."
 }
 
-test "a win counts the seats that were needed before the boat changed" {
-  ending = each(Ending.all)
-  game = game_of(5, 12, ["678", "J"]).with_seats(3)
-  var session = solved_session(game, 3, budget: 1000, hint_budget: 1000) else panic("it can be won")
-  _ = session.respond("1b 1b 1b y x 2e")
-  _ = session.respond("seats {ending.seats}")
-  expect session.respond("b").lines().last() == ending.last_line
-}
-
-test "moves that were taken back need no seats" {
-  var session = session_for_ebb("66", seats: 2)
+test "the choice of piles names a seat only if there are several cards aboard" {
+  var session = session_for_ebb("67", seats: 2)
   _ = session.respond("1b 1b")
-  _ = session.respond(each("undo 2", "restart"))
-  expect session.respond("1f 1f").ends_with("You won, in 2 moves!\nYou needed 0 of 2 seats.")
+  expect session.respond("x") == "Both piles take 6♠, so type xf or xe."
+  _ = session.respond("we")
+  expect session.respond("x") == "Both piles take 6♠, so type bf or be."
 }
+
+test "a line stops at its first bad move" {
+  var session = new_session()
+  expect session.respond("1b 2b 2e")
+    .ends_with("3 cards left.\nStopped after 1 move. The boat is full.")
+  expect session.game == played(session.dealt.game, [from_column(1, :boat)])
+}
+
+test "any typing leaves the game as the rules made it" (words: List<Text>, moves: List<Move>) {
+  seats = each(1..=4)
+  var session = new_session(seats), model = copy session.game
+  for word in words { _ = session.respond(word) }
+  _ = session.respond("restart")
+  for move in moves {
+    _ = session.respond(typed(move, seats))
+    model.play(move) catch _ {}
+    expect session.game == model
+  }
+}
+
+// Mistakes
 
 table Mistake     | line: Str | reply: Str {
   nonsense        | "dance"   | "That's not a move. Type ? for help."
@@ -128,47 +140,7 @@ test "a mistake with the boat is explained, and changes nothing" {
   expect session.respond(mistake.line) == mistake.reply and session == earlier
 }
 
-test "b is the only card aboard, whichever seat it's in, and undo gives each its seat back" {
-  var session = new_session(3)
-  _ = session.respond("2b 1b 1b w y")
-  expect session.game.boat == [none, spade(7), none]
-  expect session.respond("b").contains("You won")
-  _ = session.respond("undo 2")
-  expect session.game.boat == [none, spade(7), spade(6)]
-}
-
-test "the choice of piles names a seat only if there are several cards aboard" {
-  var session = session_for_ebb("67", seats: 2)
-  _ = session.respond("1b 1b")
-  expect session.respond("x") == "Both piles take 6♠, so type xf or xe."
-  _ = session.respond("we")
-  expect session.respond("x") == "Both piles take 6♠, so type bf or be."
-}
-
-test "the player chooses when both piles take a card" {
-  var session = session_for_ebb("6", seats: 1)
-  expect session.respond("1") == "Both piles take 6♠, so type 1f or 1e."
-}
-
-test "a line stops at its first bad move" {
-  var session = new_session()
-  expect session.respond("1b 2b 2e")
-    .ends_with("3 cards left.\nStopped after 1 move. The boat is full.")
-  expect session.game == played(session.dealt.game, [from_column(1, :boat)])
-}
-
-test "undo and restart go back" {
-  var session = new_session()
-  after_one = session.respond("1b")
-  after_two = session.respond("1f")
-  _ = session.respond("2e")
-  expect session.respond(each("undo 0", "u 4", "u -1", "u x")) == "You can undo up to 3 moves."
-  expect session.respond("u") == after_two
-  _ = session.respond("bf")
-  expect session.respond("undo 2") == after_one
-  expect session.respond("restart") == new_session().screen() and session == new_session()
-  expect session.respond("restart") == session.respond("")
-}
+// Endings
 
 test "a player with no moves is told so" {
   var session = stranding_session()
@@ -187,55 +159,67 @@ test "a player has no moves only if no seat can take a card or play one" {
   expect session.status() == "4 cards left, and no moves. Try hint, undo or restart."
 }
 
-// Names a seat by its letter, unless it's the one seat of a boat without letters.
-fn typed(move: Move, seats: Int) -> Text {
-  from = match move.from {
-    :column(index) => "{index + 1}"
-    :seat(seat) => if seats == 1 and seat == 0 { "b" } else { "wxyz"[seat..seat + 1] }
-  }
-
-  from + move.to.name[..1]
+test "a win with a larger boat says the most cards that were aboard at once" {
+  expect new_session(4).respond("1b 1b x 2b w x").ends_with("6 moves!\nYou needed 2 of 4 seats.")
+  expect new_session(3).respond("1b 1b 2b x w y").ends_with("!\nYou needed 3 of 3 seats.")
+  expect new_session(2).respond("2b b 1b 1f b").ends_with("!\nYou needed 1 of 2 seats.")
 }
 
-test "any typing leaves the game as the rules made it" (words: List<Text>, moves: List<Move>) {
-  seats = each(1..=4)
-  var session = new_session(seats), model = copy session.game
-  for word in words { _ = session.respond(word) }
-  _ = session.respond("restart")
-  for move in moves {
-    _ = session.respond(typed(move, seats))
-    model.play(move) catch _ {}
-    expect session.game == model
-  }
+table Ending | seats: Int | last_line: Str {
+  one        | 1          | "You won, in 7 moves!"
+  too_few    | 2          | "You needed 3 seats, and finished with 2."
+  enough     | 3          | "You needed 3 of 3 seats."
+  spare      | 4          | "You needed 3 of 4 seats."
 }
 
-test "a hint gives a move, or how many to undo" {
+test "a win counts the seats that were needed before the boat changed" {
+  ending = each(Ending.all)
+  game = game_of(5, 12, ["678", "J"]).with_seats(3)
+  var session = solved_session(game, 3, budget: 1000, hint_budget: 1000) else panic("it can be won")
+  _ = session.respond("1b 1b 1b y x 2e")
+  _ = session.respond("seats {ending.seats}")
+  expect session.respond("b").lines().last() == ending.last_line
+}
+
+test "moves that were taken back need no seats" {
+  var session = session_for_ebb("66", seats: 2)
+  _ = session.respond("1b 1b")
+  _ = session.respond(each("undo 2", "restart"))
+  expect session.respond("1f 1f").ends_with("You won, in 2 moves!\nYou needed 0 of 2 seats.")
+}
+
+// Undo
+
+test "undo and restart go back" {
   var session = new_session()
-  expect session.respond("hint") == "Play 1b, 7♠ to the boat."
+  after_one = session.respond("1b")
+  after_two = session.respond("1f")
   _ = session.respond("2e")
-  expect session.respond("h") == "Play 1b, 7♠ to the boat."
-
-  session = stranding_session()
-  _ = session.respond("1b 2f 1f")
-  expect session.respond("h") == "The search finds no win from here. After undo 2, there is one."
-
-  session = stranding_session(budget: 0)
-  _ = session.respond("1b")
-  expect session.respond("h")
-    == "The search ran out of budget. Ask again to go on, or undo 1 to be sure."
+  expect session.respond(each("undo 0", "u 4", "u -1", "u x")) == "You can undo up to 3 moves."
+  expect session.respond("u") == after_two
+  _ = session.respond("bf")
+  expect session.respond("undo 2") == after_one
+  expect session.respond("restart") == new_session().screen() and session == new_session()
+  expect session.respond("restart") == session.respond("")
 }
 
-test "after any moves, doing what the hints print wins the game" (seed: u64) {
-  seats = each(1..=4)
-  var session = tight_session(seed, seats) else return
-  var generator = random.new(seed)
-  for _ in 0..generator.below(10) {
-    move = generator.choice(session.game.legal_moves()) else break
-    _ = session.respond(typed(move, seats))
+test "undo puts no card in a seat that has gone, but can pass over it or wait for it" {
+  var session = new_session(2)
+  _ = session.respond("2e 1b 1b x")
+  _ = session.respond("seats 1")
+  earlier = session
+  expect session.respond("undo")
+    == "That would leave 6♠ in seat x. Type seats 2 first, or undo 2 to go further back."
+  expect session == earlier
+  if each(true, false) {
+    expect session.respond("undo 2") == new_session().respond("2e 1b")
+  } else {
+    _ = session.respond("seats 2")
+    expect session.respond("undo") == new_session(2).respond("2e 1b 1b")
   }
-
-  win_by_hints(edit session)
 }
+
+// Seats
 
 test "seats shows the game with that boat, and isn't a move" {
   (first, seats) = (each(1..=4), each(1..=4))
@@ -270,21 +254,51 @@ test "a seat that holds a card can't go, even if an earlier one is empty" {
   expect session.game.boat == earlier.game.boat[..3]
 }
 
-test "undo puts no card in a seat that has gone, but can pass over it or wait for it" {
-  var session = new_session(2)
-  _ = session.respond("2e 1b 1b x")
-  _ = session.respond("seats 1")
-  earlier = session
-  expect session.respond("undo")
-    == "That would leave 6♠ in seat x. Type seats 2 first, or undo 2 to go further back."
-  expect session == earlier
-  if each(true, false) {
-    expect session.respond("undo 2") == new_session().respond("2e 1b")
-  } else {
-    _ = session.respond("seats 2")
-    expect session.respond("undo") == new_session(2).respond("2e 1b 1b")
+// Hints
+
+test "a hint gives a move, or how many to undo" {
+  var session = new_session()
+  expect session.respond("hint") == "Play 1b, 7♠ to the boat."
+  _ = session.respond("2e")
+  expect session.respond("h") == "Play 1b, 7♠ to the boat."
+
+  session = stranding_session()
+  _ = session.respond("1b 2f 1f")
+  expect session.respond("h") == "The search finds no win from here. After undo 2, there is one."
+
+  session = stranding_session(budget: 0)
+  _ = session.respond("1b")
+  expect session.respond("h")
+    == "The search ran out of budget. Ask again to go on, or undo 1 to be sure."
+}
+
+// Goes back if the first hint says to, and then types each hint's move until the game is won.
+fn win_by_hints(edit session: Session) {
+  if session.respond("hint").cut_text("After ").1 is some(advice) {
+    _ = session.respond(advice.cut(',').0)
+  }
+
+  while not session.is_over() {
+    made = session.history.size
+    advice = session.respond("hint").strip_prefix("Play ") else panic("the win was lost")
+    _ = session.respond(advice.cut(',').0)
+    expect session.history.size == made + 1
   }
 }
+
+test "after any moves, doing what the hints print wins the game" (seed: u64) {
+  seats = each(1..=4)
+  var session = tight_session(seed, seats) else return
+  var generator = random.new(seed)
+  for _ in 0..generator.below(10) {
+    move = generator.choice(session.game.legal_moves()) else break
+    _ = session.respond(typed(move, seats))
+  }
+
+  win_by_hints(edit session)
+}
+
+// All of them together
 
 // Types moves, hints, undos and changes of size at random, and checks each against a plain model.
 fn meddle(edit session: Session, edit generator: random.Rng) {
