@@ -20,6 +20,24 @@ fn new_adviser(seed: u64, seats: Int, budget: Int) -> Adviser {
   Adviser.new(dealt, solver, budget)
 }
 
+// Tries every number of moves to undo, and returns those that leave a win with that many seats.
+fn ways_back(history: [Game], seats: Int, edit known: Map<Game, Bool>) -> List<Int> {
+  List.filled_by(history.size, at => at + 1).filter(back => {
+    earlier = history[history.size - back]
+    earlier.boat.first_items(seats).count(card => card is not none) == earlier.cards_aboard()
+      and can_be_won(earlier.with_seats(seats), edit known)
+  })
+}
+
+// What makes a hint true, by a plain search that shares nothing with the adviser.
+fn expect_true(hint: Hint, history: [Game], game: Game, edit known: Map<Game, Bool>) {
+  ways = ways_back(history, game.boat.size, edit known)
+  if hint is :play(move) { expect can_be_won(played(game, [move]), edit known) }
+  if hint is :lost(_) | :lost_within(_) { expect not can_be_won(game, edit known) }
+  if hint is :lost(back) { expect ways.first() == back }
+  if hint is :lost_within(back) | :unsure(back) { expect ways.has(back) }
+}
+
 // Plays at random until no move is left, and asks for a hint before each.
 fn wander(seed: u64, seats: Int, budget: Int, check: fn(Hint, [Game], Game)) {
   var adviser = new_adviser(seed, seats, budget), generator = random.new(seed)
@@ -34,24 +52,16 @@ fn wander(seed: u64, seats: Int, budget: Int, check: fn(Hint, [Game], Game)) {
 
 test "a hint keeps the win, or names the very move that lost it" (seed: u64) {
   var known = Map<Game, Bool>()
-  wander(seed, each(1..=4), 1_000_000_000, (hint, history, game) => match hint {
-    :play(move) => expect can_be_won(played(game, [move]), edit known)
-    :lost(back) => {
-      expect can_be_won(history[history.size - back], edit known)
-      expect not can_be_won(history.get(history.size - back + 1) else game, edit known)
-    }
-    :lost_within(_) | :unsure(_) => panic("the budget was large enough")
+  wander(seed, each(1..=4), 1_000_000_000, (hint, history, game) => {
+    expect_true(hint, history, game, edit known)
+    expect hint is :play(_) | :lost(_)
   })
 }
 
 test "with too small a budget, what a hint says is still true" (seed: u64) {
   var known = Map<Game, Bool>()
   wander(seed, each(1..=4), each(0, 5, 20), (hint, history, game) => {
-    if hint is :play(move) { expect can_be_won(played(game, [move]), edit known) }
-    if hint is :lost(_) | :lost_within(_) { expect not can_be_won(game, edit known) }
-    if hint is :lost(back) | :lost_within(back) | :unsure(back) {
-      expect can_be_won(history[history.size - back], edit known)
-    }
+    expect_true(hint, history, game, edit known)
   })
 }
 
@@ -121,33 +131,12 @@ fn wander_with_changes(seed: u64, budget: Int, check: fn(Hint, [Game], Game)) {
   }
 }
 
-// Tries every number of moves to undo, and returns those that leave a win with that many seats.
-fn ways_back(history: [Game], seats: Int, edit known: Map<Game, Bool>) -> List<Int> {
-  List.filled_by(history.size, at => at + 1).filter(back => {
-    earlier = history[history.size - back]
-    earlier.boat.first_items(seats).count(card => card is not none) == earlier.cards_aboard()
-      and can_be_won(earlier.with_seats(seats), edit known)
-  })
-}
-
 test "whatever boats came before, a hint is exact for the present one" (seed: u64) {
   var known = Map<Game, Bool>()
-  wander_with_changes(seed, 1_000_000_000, (hint, history, game) => match hint {
-    :play(move) => expect can_be_won(played(game, [move]), edit known)
-    :lost(back) => {
-      expect not can_be_won(game, edit known)
-      expect ways_back(history, game.boat.size, edit known).first() == back
-    }
-    :lost_within(_) | :unsure(_) => panic("the budget was large enough")
+  wander_with_changes(seed, 1_000_000_000, (hint, history, game) => {
+    expect_true(hint, history, game, edit known)
+    expect hint is :play(_) | :lost(_)
   })
-}
-
-fn expect_true(hint: Hint, history: [Game], game: Game, edit known: Map<Game, Bool>) {
-  ways = ways_back(history, game.boat.size, edit known)
-  if hint is :play(move) { expect can_be_won(played(game, [move]), edit known) }
-  if hint is :lost(_) | :lost_within(_) { expect not can_be_won(game, edit known) }
-  if hint is :lost(back) { expect ways.first() == back }
-  if hint is :lost_within(back) | :unsure(back) { expect ways.has(back) }
 }
 
 test "whatever boats came before, what a hint says on a small budget is true" (seed: u64) {
