@@ -1,5 +1,6 @@
 // Finds a winning move for the player, or else a point to go back to.
-import ./rules { Game, Move, SeatCount, after_move, is_legal, is_line_of_play }
+import ./playthrough { Playthrough }
+import ./rules { Game, Move, SeatCount, Turn, after_move, is_legal }
 import ./search { Solver, Verdict, was_misled }
 import ./win { Win }
 import ./proofs/winnability { can_be_won_with }
@@ -35,37 +36,38 @@ pub fn Adviser.new(dealt: Win, take solver: Solver, budget: Int) -> Adviser {
   Adviser { solver, budget, dealt, found: dealt, advised: dealt }
 }
 
-// `history` has the game before each move that led here, starting with the deal. Each has the boat
-// that it had then, but is judged with one of this game's size.
-pub fn Adviser.hint(edit self, history: [Game], game: Game) -> Hint {
-  require not game.is_won()
-  proved require is_line_of_play(history)
+// Earlier games are judged with the boat that the player has now.
+pub fn Adviser.hint(edit self, playthrough: Playthrough) -> Hint {
+  spec game = playthrough.game
+  spec turns = playthrough.turns
+
+  require not playthrough.game.is_won()
   claim if result is :play(move) {
     is_legal(game, move) and winnability.can_be_won(after_move(game, move))
   }
 
   // Undoing that many moves is possible with this boat, and enough.
   claim if result is :lost(back) | :lost_within(back) | :unsure(back) {
-    1 <= back <= history.size and can_be_won_with(history[history.size - back], game.boat.size)
+    1 <= back <= turns.size and can_be_won_with(turns[turns.size - back].game, game.boat.size)
   }
 
   // Undoing fewer wouldn't be.
   claim if result is :lost(_) | :lost_within(_) { was_misled() or not winnability.can_be_won(game) }
   claim if result is :lost(back) {
-    was_misled() or are_lost(history[history.size - back + 1..], game.boat.size)
+    was_misled() or are_lost(turns[turns.size - back + 1..], game.boat.size)
   }
 
-  match @judge_with_smaller_boats(game) {
+  match @judge_with_smaller_boats(playthrough.game) {
     :won(win) => {
       proof winnability.a_win_shows_it(after_move(game, win.moves[0]), win.moves[1..])
-      @advised = win.reached_through(history)
+      @advised = playthrough.whole_win(playthrough.turns.size, win)
       :play(win.moves[0])
     }
     :dead_end => {
-      way = @way_back(history, game.boat.size)
+      way = @way_back(playthrough)
       if way.is_shortest { :lost(way.moves) } else { :lost_within(way.moves) }
     }
-    :cut_short => :unsure(@way_back(history, game.boat.size).moves)
+    :cut_short => :unsure(@way_back(playthrough).moves)
   }
 }
 
@@ -92,34 +94,44 @@ fn Adviser.judge_with_smaller_boats(edit self, game: Game) -> Verdict {
 // It's known to be the shortest only if dead ends rule out every later game in the history.
 data WayBack { moves: Int, is_shortest: Bool }
 
-spec fn are_lost(games: [Game], seats: SeatCount) -> Bool {
-  every game in games { not can_be_won_with(game, seats) }
+spec fn are_lost(turns: [Turn], seats: SeatCount) -> Bool {
+  every turn in turns { not can_be_won_with(turn.game, seats) }
 }
 
-fn Adviser.way_back(edit self, history: [Game], seats: SeatCount) -> WayBack {
-  proved require is_line_of_play(history)
-  claim 1 <= result.moves <= history.size
-  claim can_be_won_with(history[history.size - result.moves], seats)
+fn Adviser.way_back(edit self, playthrough: Playthrough) -> WayBack {
+  claim 1 <= result.moves <= playthrough.turns.size
+  claim can_be_won_with(
+    playthrough.turns[playthrough.turns.size - result.moves].game,
+    playthrough.game.boat.size,
+  )
   claim if result.is_shortest {
-    was_misled() or are_lost(history[history.size - result.moves + 1..], seats)
+    was_misled()
+      or are_lost(
+        playthrough.turns[playthrough.turns.size - result.moves + 1..],
+        playthrough.game.boat.size,
+      )
   }
 
+  turns = playthrough.turns
+  seats = playthrough.game.boat.size
+
   // Before the last known win, a search that was cut short would send the player back for nothing.
-  var winnable = history.find_last_where(game => {
-    game.fewest_seats() <= seats and @known_win(game.with_seats(seats)) is not none
+  var winnable = turns.find_last_where(turn => {
+    turn.game.fewest_seats() <= seats and @known_win(turn.game.with_seats(seats)) is not none
   }) else panic("the history starts with the deal")
 
   // Games that need a larger boat are gaps in the history. The moves across one may have saved a
   // lost game, so each stretch that follows a gap is judged by its first game, latest first.
-  var beyond = history.size, is_rest_lost = true
-  for gap in reverse winnable + 1..history.size {
-    invariant winnable < gap <= beyond <= history.size and can_be_won_with(history[winnable], seats)
-    invariant every at in gap..beyond { rules.fits(history[at], seats) }
-    invariant if is_rest_lost { was_misled() or are_lost(history[beyond..], seats) }
+  var beyond = turns.size, is_rest_lost = true
+  for gap in reverse winnable + 1..turns.size {
+    invariant winnable < gap <= beyond <= turns.size
+      and can_be_won_with(turns[winnable].game, seats)
+    invariant every at in gap..beyond { rules.fits(turns[at].game, seats) }
+    invariant if is_rest_lost { was_misled() or are_lost(turns[beyond..], seats) }
 
-    if history[gap].fewest_seats() <= seats { continue }
+    if playthrough.can_go_back_to(gap) { continue }
     if gap + 1 < beyond {
-      verdict = @judge(history[gap + 1].with_seats(seats))
+      verdict = @judge(playthrough.game_at(gap + 1))
       if verdict is :won(_) {
         winnable = gap + 1
         break
@@ -127,7 +139,7 @@ fn Adviser.way_back(edit self, history: [Game], seats: SeatCount) -> WayBack {
 
       if verdict is :cut_short { is_rest_lost = false }
       proof if is_rest_lost and not was_misled() {
-        winnability.lost_stays_lost(history[gap + 1..beyond], seats)
+        winnability.lost_stays_lost(turns[gap + 1..beyond], seats)
       }
     }
 
@@ -138,14 +150,14 @@ fn Adviser.way_back(edit self, history: [Game], seats: SeatCount) -> WayBack {
   var is_shortest = true
   spec end = beyond
   while beyond - winnable > 1 {
-    invariant 0 <= winnable < beyond <= end and can_be_won_with(history[winnable], seats)
-    invariant every at in winnable..end { rules.fits(history[at], seats) }
+    invariant 0 <= winnable < beyond <= end and can_be_won_with(turns[winnable].game, seats)
+    invariant every at in winnable..end { rules.fits(turns[at].game, seats) }
     invariant if is_shortest and beyond < end {
-      was_misled() or not can_be_won_with(history[beyond], seats)
+      was_misled() or not can_be_won_with(turns[beyond].game, seats)
     }
 
     middle = (winnable + beyond) / 2
-    verdict = @judge(history[middle].with_seats(seats))
+    verdict = @judge(playthrough.game_at(middle))
     if verdict is :won(_) {
       winnable = middle
     } else {
@@ -155,14 +167,14 @@ fn Adviser.way_back(edit self, history: [Game], seats: SeatCount) -> WayBack {
   }
 
   proof if is_shortest and not was_misled() {
-    winnability.lost_stays_lost(history[beyond..end], seats)
+    winnability.lost_stays_lost(turns[beyond..end], seats)
   }
 
   // The solution is always kept, so going back along it is no reason to give up another win.
-  win = @known_win(history[winnable].with_seats(seats)) else panic("its win is still known")
-  whole = win.reached_through(history[..winnable])
+  win = @known_win(playthrough.game_at(winnable)) else panic("its win is still known")
+  whole = playthrough.whole_win(winnable, win)
   if whole.moves != @dealt.moves { @advised = whole }
-  WayBack { moves: history.size - winnable, is_shortest: is_shortest and is_rest_lost }
+  WayBack { moves: turns.size - winnable, is_shortest: is_shortest and is_rest_lost }
 }
 
 // A win that's already known comes first, so a player who follows the hints is never let down by

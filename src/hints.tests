@@ -20,18 +20,40 @@ fn new_adviser(seed: u64, seats: Int, budget: Int) -> Adviser {
   Adviser.new(dealt, solver, budget)
 }
 
-// Tries every number of moves to undo, and returns those that leave a win with that many seats.
-fn ways_back(history: [Game], seats: Int, edit known: Map<Game, Bool>) -> List<Int> {
-  List.filled_by(history.size, at => at + 1).filter(back => {
-    earlier = history[history.size - back]
+fn playthrough_of(deal: Game, moves: [Move]) -> Playthrough {
+  var playthrough = Playthrough.new(deal)
+  for move in moves { playthrough.play(move) }
+  playthrough
+}
+
+fn Playthrough.with_seats(self, seats: Int) -> Playthrough {
+  var changed = copy self
+  changed.change_seats(seats)
+  changed
+}
+
+// Returns it as it was just before a turn, with the boat that it had then.
+fn Playthrough.up_to(self, moves_made: Int) -> Playthrough {
+  var earlier = @with_seats(4)
+  earlier.go_back_to(moves_made)
+  earlier.with_seats(@turns[moves_made].game.boat.size)
+}
+
+// Tries every number of moves to undo, and returns those that leave a win with the present boat.
+fn ways_back(playthrough: Playthrough, edit known: Map<Game, Bool>) -> List<Int> {
+  turns = playthrough.turns
+  seats = playthrough.game.boat.size
+  List.filled_by(turns.size, at => at + 1).filter(back => {
+    earlier = turns[turns.size - back].game
     earlier.boat.first_items(seats).count(card => card is not none) == earlier.cards_aboard()
       and can_be_won(earlier.with_seats(seats), edit known)
   })
 }
 
 // What makes a hint true, by a plain search that shares nothing with the adviser.
-fn expect_true(hint: Hint, history: [Game], game: Game, edit known: Map<Game, Bool>) {
-  ways = ways_back(history, game.boat.size, edit known)
+fn expect_true(hint: Hint, playthrough: Playthrough, edit known: Map<Game, Bool>) {
+  game = playthrough.game
+  ways = ways_back(playthrough, edit known)
   if hint is :play(move) { expect can_be_won(played(game, [move]), edit known) }
   if hint is :lost(_) | :lost_within(_) { expect not can_be_won(game, edit known) }
   if hint is :lost(back) { expect ways.first() == back }
@@ -39,110 +61,106 @@ fn expect_true(hint: Hint, history: [Game], game: Game, edit known: Map<Game, Bo
 }
 
 // Plays at random until no move is left, and asks for a hint before each.
-fn wander(seed: u64, seats: Int, budget: Int, check: fn(Hint, [Game], Game)) {
+fn wander(seed: u64, seats: Int, budget: Int, check: fn(Hint, Playthrough)) {
   var adviser = new_adviser(seed, seats, budget), generator = random.new(seed)
-  var history = List<Game>(), game = adviser.dealt.game
-  while not game.is_won() {
-    check(adviser.hint(history, game), history, game)
-    move = generator.choice(game.legal_moves()) else break
-    history.push(game)
-    game = played(game, [move])
+  var playthrough = Playthrough.new(adviser.dealt.game)
+  while not playthrough.game.is_won() {
+    check(adviser.hint(playthrough), playthrough)
+    move = generator.choice(playthrough.game.legal_moves()) else break
+    playthrough.play(move)
   }
 }
 
 test "a hint keeps the win, or names the very move that lost it" (seed: u64) {
   var known = Map<Game, Bool>()
-  wander(seed, each(1..=4), 1_000_000_000, (hint, history, game) => {
-    expect_true(hint, history, game, edit known)
+  wander(seed, each(1..=4), 1_000_000_000, (hint, playthrough) => {
+    expect_true(hint, playthrough, edit known)
     expect hint is :play(_) | :lost(_)
   })
 }
 
 test "with too small a budget, what a hint says is still true" (seed: u64) {
   var known = Map<Game, Bool>()
-  wander(seed, each(1..=4), each(0, 5, 20), (hint, history, game) => {
-    expect_true(hint, history, game, edit known)
+  wander(seed, each(1..=4), each(0, 5, 20), (hint, playthrough) => {
+    expect_true(hint, playthrough, edit known)
   })
 }
 
 // Each hint has its own budget here, since a real game's positions differ widely in their cost.
 test "as play goes on, no hint goes back past a game that an earlier one vouched for" (seed: u64) {
   var adviser = new_adviser(seed, each(1..=4), 0), generator = random.new(seed)
-  var history = List<Game>(), game = adviser.dealt.game, safe_moves = 0
-  while generator.choice(game.legal_moves()) is some(move) {
+  var playthrough = Playthrough.new(adviser.dealt.game), safe_moves = 0
+  while generator.choice(playthrough.game.legal_moves()) is some(move) {
     adviser.budget = [0, 5, 1_000_000][generator.below(3)]
-    kept_moves = match adviser.hint(history, game) {
-      :play(advised) => history.size + Int(move == advised)
-      :lost(back) | :lost_within(back) | :unsure(back) => history.size - back
+    kept_moves = match adviser.hint(playthrough) {
+      :play(advised) => playthrough.turns.size + Int(move == advised)
+      :lost(back) | :lost_within(back) | :unsure(back) => playthrough.turns.size - back
     }
 
     expect kept_moves >= safe_moves
     safe_moves = kept_moves
-    history.push(game)
-    game = played(game, [move])
+    playthrough.play(move)
   }
 }
 
 test "following the hints wins, with no budget left for them" (seed: u64) {
   var adviser = new_adviser(seed, each(1..=4), 1_000_000)
-  dealt = adviser.dealt
-  var history: List<Game> = [dealt.game]
-  var game = played(dealt.game, [dealt.game.legal_moves().last() else panic("it can be won")])
-  if adviser.hint(history, game) is not :play(_) { return }
+  deal = adviser.dealt.game
+  var playthrough = playthrough_of(deal, [deal.legal_moves().last() else panic("it can be won")])
+  if adviser.hint(playthrough) is not :play(_) { return }
   adviser.budget = 0
-  while not game.is_won() {
-    :play(move) = adviser.hint(history, game) else panic("the win was lost")
-    history.push(game)
-    game = played(game, [move])
+  while not playthrough.game.is_won() {
+    :play(move) = adviser.hint(playthrough) else panic("the win was lost")
+    playthrough.play(move)
   }
 
-  expect game.cards_left() == 0
+  expect playthrough.game.cards_left() == 0
 }
 
 // Once the ebb has fallen to the 4, the 6 and the 5 both have to wait for the 4 under them.
 test "a game that's known to be lost with one seat is won with two" {
   game = game_of(3, 5, ["465", "4"])
-  later = played(game, [from_column(2, :ebb)])
+  playthrough = playthrough_of(game, [from_column(2, :ebb)])
   var solver = Solver.new(12)
   :won(dealt) = solver.solve(game, 1000) else panic("it can be won")
-  expect solver.solve(later, 1000) == :dead_end
+  expect solver.solve(playthrough.game, 1000) == :dead_end
 
   var adviser = Adviser.new(dealt.with_seats(2), solver, 1000)
-  expect adviser.hint([game.with_seats(2)], later.with_seats(2)) == :play(from_column(1, :boat))
+  expect adviser.hint(playthrough.with_seats(2)) == :play(from_column(1, :boat))
 }
 
 // Plays at random with a boat that keeps changing, and asks for a hint with each size that fits.
-fn wander_with_changes(seed: u64, budget: Int, check: fn(Hint, [Game], Game)) {
+fn wander_with_changes(seed: u64, budget: Int, check: fn(Hint, Playthrough)) {
   var adviser = new_adviser(seed, 4, budget), generator = random.new(seed)
-  var history = List<Game>(), game = adviser.dealt.game
-  while not game.is_won() {
-    for seats in game.fewest_seats()..=4 {
-      check(adviser.hint(history, game.with_seats(seats)), history, game.with_seats(seats))
+  var playthrough = Playthrough.new(adviser.dealt.game)
+  while not playthrough.game.is_won() {
+    for seats in playthrough.game.fewest_seats()..=4 {
+      playthrough.change_seats(seats)
+      check(adviser.hint(playthrough), playthrough)
     }
 
-    game = game.with_seats(max(game.fewest_seats(), 1 + generator.below(4)))
+    playthrough.change_seats(max(playthrough.game.fewest_seats(), 1 + generator.below(4)))
 
     // Moves to the piles come first, or else the boat would hardly ever empty again.
-    moves = game.legal_moves()
+    moves = playthrough.game.legal_moves()
     preferred = moves.filter(move => move.to != :boat or generator.below(8) == 0)
     move = generator.choice(preferred) else generator.choice(moves) else break
-    history.push(game)
-    game = played(game, [move])
+    playthrough.play(move)
   }
 }
 
 test "whatever boats came before, a hint is exact for the present one" (seed: u64) {
   var known = Map<Game, Bool>()
-  wander_with_changes(seed, 1_000_000_000, (hint, history, game) => {
-    expect_true(hint, history, game, edit known)
+  wander_with_changes(seed, 1_000_000_000, (hint, playthrough) => {
+    expect_true(hint, playthrough, edit known)
     expect hint is :play(_) | :lost(_)
   })
 }
 
 test "whatever boats came before, what a hint says on a small budget is true" (seed: u64) {
   var known = Map<Game, Bool>()
-  wander_with_changes(seed, each(0, 2, 5), (hint, history, game) => {
-    expect_true(hint, history, game, edit known)
+  wander_with_changes(seed, each(0, 2, 5), (hint, playthrough) => {
+    expect_true(hint, playthrough, edit known)
   })
 }
 
@@ -159,22 +177,20 @@ fn rescue() -> List<Move> {
   stows + [from_column(1, :flood), from_boat(:flood, seat: 0), from_boat(:flood, seat: 1)]
 }
 
-// Plays that deal with two seats, and returns the history and the game.
-fn with_two_seats(moves: [Move]) -> (List<Game>, Game) {
-  deal = rescued_deal().game.with_seats(2)
-  (List.filled_by(moves.size, made => played(deal, moves[..made])), played(deal, moves))
+fn with_two_seats(moves: [Move]) -> Playthrough {
+  playthrough_of(rescued_deal().game.with_seats(2), moves)
 }
 
 test "a hint goes back no further than a game that a larger boat saved" {
-  (history, game) = with_two_seats(rescue() + [from_column(3, :flood), from_column(4, :flood)])
+  stranded = with_two_seats(rescue() + [from_column(3, :flood), from_column(4, :flood)])
   var adviser = Adviser.new(rescued_deal(), Solver.new(12), 1000)
-  expect adviser.hint(history[..2], history[2].with_seats(1)) == :lost(2)
+  expect adviser.hint(stranded.up_to(2).with_seats(1)) == :lost(2)
 
   // One position is enough to show that the game is lost, but not that the saved one is won.
   adviser.budget = 1
-  expect adviser.hint(history, game.with_seats(1)) == :lost_within(8)
+  expect adviser.hint(stranded.with_seats(1)) == :lost_within(8)
   adviser.budget = 1000
-  expect adviser.hint(history, game.with_seats(1)) == :lost(1)
+  expect adviser.hint(stranded.with_seats(1)) == :lost(1)
 }
 
 // Random play hardly ever saves a game and loses it again, so this tries every way to go on.
@@ -182,12 +198,13 @@ test "whatever follows a rescue, what a hint says with one seat is true" {
   budget = each(0, 1, 2, 3, 1000)
   var lines: List<List<Move>> = [rescue()], known = Map<Game, Bool>()
   while lines.pop() is some(moves) {
-    (history, game) = with_two_seats(moves)
+    playthrough = with_two_seats(moves)
+    game = playthrough.game
     for move in game.legal_moves() { lines.push(moves + [move]) }
     if game.is_won() or game.fewest_seats() > 1 { continue }
     var adviser = Adviser.new(rescued_deal(), Solver.new(4), budget)
-    hint = adviser.hint(history, game.with_seats(1))
-    expect_true(hint, history, game.with_seats(1), edit known)
+    hint = adviser.hint(playthrough.with_seats(1))
+    expect_true(hint, playthrough.with_seats(1), edit known)
     if budget == 1000 { expect hint is :play(_) | :lost(_) }
   }
 }
@@ -208,28 +225,26 @@ fn real_adviser(seed: u64) -> Adviser {
   }
 }
 
-// Makes a few moves at random with that many seats, and returns the history and the game.
-fn opening(deal: Game, seats: Int, edit generator: random.Rng) -> (List<Game>, Game) {
-  var history = List<Game>(), game = deal.with_seats(seats)
+// Makes a few moves at random with that many seats.
+fn opening(deal: Game, seats: Int, edit generator: random.Rng) -> Playthrough {
+  var playthrough = Playthrough.new(deal.with_seats(seats))
   for _ in 0..=generator.below(6) {
-    moves = game.legal_moves()
+    moves = playthrough.game.legal_moves()
     preferred = moves.filter(move => move.to != :boat or generator.below(8) == 0)
     move = generator.choice(preferred) else generator.choice(moves) else break
-    history.push(game)
-    game = played(game, [move])
+    playthrough.play(move)
   }
 
-  (history, game)
+  playthrough
 }
 
 // Fails unless each hint gives a move, and returns them.
-fn follow_hints(edit adviser: Adviser, history: [Game], start: Game) -> List<Move> {
-  var games = copy history[..], game = start, moves = List<Move>()
-  while not game.is_won() {
-    :play(move) = adviser.hint(games, game) else panic("a hint gave no move")
+fn follow_hints(edit adviser: Adviser, start: Playthrough) -> List<Move> {
+  var playthrough = copy start, moves = List<Move>()
+  while not playthrough.game.is_won() {
+    :play(move) = adviser.hint(playthrough) else panic("a hint gave no move")
     moves.push(move)
-    games.push(game)
-    game = played(game, [move])
+    playthrough.play(move)
   }
 
   moves
@@ -237,24 +252,25 @@ fn follow_hints(edit adviser: Adviser, history: [Game], start: Game) -> List<Mov
 
 test "the hints follow a win of my boat, or else of the smallest that finds one" (seed: u64) {
   var adviser = real_adviser(seed), generator = random.new(seed)
-  (history, game) = opening(adviser.dealt.game, each(2..=4), edit generator)
+  playthrough = opening(adviser.dealt.game, each(2..=4), edit generator)
+  game = playthrough.game
   if adviser.dealt.resumed_at(game) is not none { return }
   for seats in [game.boat.size] + [1, 2, 3].filter(n => game.fewest_seats() <= n < game.boat.size) {
     var solver = Solver.new(8)
     verdict = solver.solve(game.with_seats(seats), scant_budget)
     if verdict is :won(win) {
-      expect follow_hints(edit adviser, history, game) == win.moves
+      expect follow_hints(edit adviser, playthrough) == win.moves
       return
     }
 
     if verdict is :dead_end and seats == game.boat.size {
-      expect adviser.hint(history, game) is :lost(_) | :lost_within(_)
+      expect adviser.hint(playthrough) is :lost(_) | :lost_within(_)
       return
     }
   }
 
   // That holds even if a smaller boat is sure that it has no win.
-  expect adviser.hint(history, game) is :unsure(_)
+  expect adviser.hint(playthrough) is :unsure(_)
 }
 
 // Counts the searches that it takes to settle a game, if that's at most twenty.
@@ -274,17 +290,15 @@ test "asking again gets as far as searching again with my boat, in one more hint
   for seed in 0..200 {
     var generator = random.new(u64(seed))
     dealt = real_adviser(1000 * u64(seed)).dealt
-    (history, game) = opening(dealt.game, 2 + seed % 3, edit generator)
-    (other_history, other) = opening(dealt.game, game.boat.size, edit generator)
-    searches = searches_needed(game) else continue
+    playthrough = opening(dealt.game, 2 + seed % 3, edit generator)
+    other = opening(dealt.game, playthrough.game.boat.size, edit generator)
+    searches = searches_needed(playthrough.game) else continue
     var adviser = Adviser.new(dealt, Solver.new(12), scant_budget)
     var hints = 1, asks_about_other = takes_turns
-    while adviser.hint(history, game) is :unsure(_) {
+    while adviser.hint(playthrough) is :unsure(_) {
       hints += 1
       expect hints <= searches + 1
-      if asks_about_other {
-        asks_about_other = adviser.hint(other_history, other) is :unsure(_)
-      }
+      if asks_about_other { asks_about_other = adviser.hint(other) is :unsure(_) }
     }
 
     if hints >= 4 { long_waits += 1 }
@@ -294,18 +308,14 @@ test "asking again gets as far as searching again with my boat, in one more hint
 }
 
 // A game that's played at random with a boat that keeps changing, as far as it will go.
-data Walk { games: List<Game>, moves: List<Move> }
-
-fn random_walk(deal: Game, edit generator: random.Rng) -> Walk {
-  var walk = Walk { games: [], moves: [] }, game = copy deal
+fn random_walk(deal: Game, edit generator: random.Rng) -> Playthrough {
+  var walk = Playthrough.new(deal)
   loop {
-    game = game.with_seats(max(game.fewest_seats(), 1 + generator.below(4)))
-    moves = game.legal_moves()
+    walk.change_seats(max(walk.game.fewest_seats(), 1 + generator.below(4)))
+    moves = walk.game.legal_moves()
     preferred = moves.filter(move => move.to != :boat or generator.below(4) == 0)
     move = generator.choice(preferred) else generator.choice(moves) else return walk
-    walk.games.push(game)
-    walk.moves.push(move)
-    game = played(game, [move])
+    walk.play(move)
   }
 }
 
@@ -314,31 +324,31 @@ fn most_aboard(game: Game, moves: [Move]) -> Int {
 }
 
 // Asks a copy of the adviser, so that it's the next hint each time.
-fn next_hint(adviser: Adviser, history: [Game], game: Game, budget: Int) -> Hint {
+fn next_hint(adviser: Adviser, playthrough: Playthrough, budget: Int) -> Hint {
   var later = copy adviser
   later.budget = budget
-  later.hint(history, game)
+  later.hint(playthrough)
 }
 
-// The adviser's latest hint had a win for that game of the walk. This goes back to each earlier one
-// with each boat that has room, and from there it also tries every other move.
-fn expect_walk_is_kept(adviser: Adviser, walk: Walk, reached: Int, game: Game) {
+// The adviser's latest hint had a win from here. This goes back to each earlier game with each boat
+// that has room, and from there it also tries every other move.
+fn expect_moves_are_kept(adviser: Adviser, reached: Playthrough) {
   var follower = copy adviser
   follower.budget = 0
-  var room = most_aboard(game, follow_hints(edit follower, walk.games[..reached], game))
-  for at in reverse 0..reached {
-    room = max(room, walk.games[at].cards_aboard())
-    for seats in max(room, walk.games[at].fewest_seats())..=4 {
-      earlier = walk.games[at].with_seats(seats)
+  var room = most_aboard(reached.game, follow_hints(edit follower, reached))
+  for at, turn in reverse reached.turns {
+    room = max(room, turn.game.cards_aboard())
+    for seats in max(room, turn.game.fewest_seats())..=4 {
+      earlier = reached.up_to(at).with_seats(seats)
       for budget in [0, 1000] {
-        expect next_hint(adviser, walk.games[..at], earlier, budget) == :play(walk.moves[at])
+        expect next_hint(adviser, earlier, budget) == :play(turn.move)
       }
 
-      for move in earlier.legal_moves() {
-        later = played(earlier, [move])
-        if later.is_won() { continue }
-        hint = next_hint(adviser, walk.games[..at] + [earlier], later, 0)
-        expect hint is :play(_) | :lost(1) | :unsure(1)
+      for move in earlier.game.legal_moves() {
+        var later = copy earlier
+        later.play(move)
+        if later.game.is_won() { continue }
+        expect next_hint(adviser, later, 0) is :play(_) | :lost(1) | :unsure(1)
       }
     }
   }
@@ -367,38 +377,40 @@ test "once a hint has a win, the moves that led to it are part of it" (seed: u64
   var adviser = Adviser.new(dealt, solver, 0)
   for _ in 0..3 {
     walk = random_walk(dealt.game, edit generator)
-    reached = generator.below(walk.games.size)
-    game = walk.games[reached]
+    reached = walk.up_to(generator.below(walk.turns.size))
     adviser.budget = [0, 5, 1000][generator.below(3)]
-    match adviser.hint(walk.games[..reached], game) {
-      :play(_) => expect_walk_is_kept(adviser, walk, reached, game)
+    match adviser.hint(reached) {
+      :play(_) => expect_moves_are_kept(adviser, reached)
       :lost(back) | :lost_within(back) | :unsure(back) => {
         // Going back along the solution is no new win.
-        kept = reached - back
-        if dealt.moves.first_items(kept) == walk.moves[..kept] { continue }
-        expect_walk_is_kept(adviser, walk, kept, walk.games[kept].with_seats(game.boat.size))
+        kept = reached.up_to(reached.turns.size - back).with_seats(reached.game.boat.size)
+        if dealt.moves.first_items(kept.turns.size) == kept.turns.map(turn => turn.move) {
+          continue
+        }
+
+        expect_moves_are_kept(adviser, kept)
       }
     }
   }
 }
 
 test "going back along the solution doesn't give up a win that needs a larger boat" {
-  (history, game) = with_two_seats(rescue())
+  playthrough = with_two_seats(rescue())
   var adviser = Adviser.new(rescued_deal(), Solver.new(4), 1000)
-  expect adviser.hint(history, game) is :play(_)
-  expect adviser.hint(history[..1], history[1].with_seats(1)) == :lost(1)
+  expect adviser.hint(playthrough) is :play(_)
+  expect adviser.hint(playthrough.up_to(1).with_seats(1)) == :lost(1)
   adviser.budget = 0
-  expect adviser.hint(history[..1], history[1]) == :play(rescue()[1])
-  expect adviser.hint([], history[0]) == :play(rescue()[0])
+  expect adviser.hint(playthrough.up_to(1)) == :play(rescue()[1])
+  expect adviser.hint(playthrough.up_to(0)) == :play(rescue()[0])
 }
 
 test "a move from the solution is another win, but the one that a search found is still known" {
-  (history, _) = with_two_seats(rescue())
+  playthrough = with_two_seats(rescue())
   var adviser = Adviser.new(rescued_deal(), Solver.new(4), 1000)
-  found = adviser.hint(history[..2], history[2])
+  found = adviser.hint(playthrough.up_to(2))
   adviser.budget = 0
   solution = Hint.play(rescued_deal().moves[0])
-  expect adviser.hint([], history[0].with_seats(1)) == solution
-  expect adviser.hint([], history[0]) == solution
-  expect found is :play(_) and adviser.hint(history[..2], history[2]) == found
+  expect adviser.hint(playthrough.up_to(0).with_seats(1)) == solution
+  expect adviser.hint(playthrough.up_to(0)) == solution
+  expect found is :play(_) and adviser.hint(playthrough.up_to(2)) == found
 }

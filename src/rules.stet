@@ -24,6 +24,9 @@ pub type Refusal = no_card | wrong_rank | boat_is_full | already_aboard
 // A card that's covered on the flood or the ebb is out of the game, so only the top ones are kept.
 pub data Game { columns: [Column; column_count], flood: Card, ebb: Card, boat: Boat }
 
+// A move that was made, and the game before it, with the boat that it had then.
+pub data Turn { game: Game, move: Move }
+
 // The dealer solves each shuffle with one seat.
 pub fn Game.shuffled(seed: u64) -> Game {
   pack = cards.shuffled_pack(seed)
@@ -154,16 +157,14 @@ pub spec fn resized(game: Game, seats: SeatCount) -> Game {
   Game { ..game, boat }
 }
 
-// One legal move leads from the earlier game to the later, whose boat may then have changed size.
-pub spec fn leads_to(earlier: Game, later: Game) -> Bool {
-  any move: Move {
-    is_legal(earlier, move)
-      and resized(after_move(earlier, move), max_seats) == resized(later, max_seats)
-  }
+// The turn's move is legal, and leads to the later game, whose boat may then have changed size.
+pub spec fn leads_to(turn: Turn, later: Game) -> Bool {
+  is_legal(turn.game, turn.move)
+    and resized(after_move(turn.game, turn.move), max_seats) == resized(later, max_seats)
 }
 
-pub spec fn is_line_of_play(games: [Game]) -> Bool {
-  every at in 1..games.size { leads_to(games[at - 1], games[at]) }
+pub spec fn is_line_of_play(turns: [Turn]) -> Bool {
+  every at in 1..turns.size { leads_to(turns[at - 1], turns[at].game) }
 }
 
 pub spec fn first_empty_seat(game: Game) -> Int? { game.boat.find_where(card => card is none) }

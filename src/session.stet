@@ -2,6 +2,7 @@
 import ./dealer
 import ./hints { Adviser }
 import ./notation { TypedSource }
+import ./playthrough { Playthrough }
 import ./rules { Game, Move, Refusal, SeatCount, Source, Target, max_seats, resized }
 import ./search { Solver }
 import ./view { Style }
@@ -36,25 +37,25 @@ pub type Session {
   dealt: Win,
   adviser: Adviser,
   style: Style,
-  game: Game,
-  // The game before each move that has been made, with the boat that it had then.
-  history: List<Game> = [],
+  playthrough: Playthrough,
   has_quit: Bool = false,
 }
-  claim rules.is_line_of_play(@history)
-  claim if @history.last() is some(earlier) { rules.leads_to(earlier, @game) }
-
   // However the boat has changed, a restart goes back to the cards that were dealt.
-  claim resized(@history.first() else @game, max_seats) == resized(@dealt.game, max_seats)
+  claim @playthrough.deal() == resized(@dealt.game, max_seats)
 
 // Why a line couldn't be carried out, in words for the player.
 type Complaint { message: Text }
 
 pub fn Session.new(dealt: Win, take solver: Solver, budget: Int, style: Style) -> Session {
-  Session { dealt, adviser: Adviser.new(dealt, solver, budget), style, game: dealt.game }
+  adviser = Adviser.new(dealt, solver, budget)
+  Session { dealt, adviser, style, playthrough: Playthrough.new(dealt.game) }
 }
 
-pub fn Session.is_over(self) -> Bool { @has_quit or @game.is_won() }
+fn Session.game(self) -> read Game { @playthrough.game }
+
+fn Session.moves_made(self) -> Size { @playthrough.turns.size }
+
+pub fn Session.is_over(self) -> Bool { @has_quit or @game().is_won() }
 
 pub fn Session.respond(edit self, line: Str) -> Text {
   lowered = line.lower_ascii()
@@ -76,22 +77,22 @@ pub fn Session.respond(edit self, line: Str) -> Text {
   }
 }
 
-pub fn Session.screen(self) -> Text { "{view.board(@game, @style)}\n\n{@status()}" }
+pub fn Session.screen(self) -> Text { "{view.board(@game(), @style)}\n\n{@status()}" }
 
 fn Session.status(self) -> Text {
-  if @game.is_won() {
-    won = "You won, in {@history.size.with_noun("move", "moves")}!"
-    if @game.boat.size == 1 { return won }
-    needed = @history.map(game => game.cards_aboard()).max() else 0
-    if needed > @game.boat.size {
-      return "{won}\nYou needed {needed} seats, and finished with {@game.boat.size}."
+  if @game().is_won() {
+    won = "You won, in {@moves_made().with_noun("move", "moves")}!"
+    if @game().boat.size == 1 { return won }
+    needed = @playthrough.turns.map(turn => turn.game.cards_aboard()).max() else 0
+    if needed > @game().boat.size {
+      return "{won}\nYou needed {needed} seats, and finished with {@game().boat.size}."
     }
 
-    return "{won}\nYou needed {needed} of {@game.boat.size} seats."
+    return "{won}\nYou needed {needed} of {@game().boat.size} seats."
   }
 
-  left = "{@game.cards_left().with_noun("card", "cards")} left"
-  if @game.legal_moves().is_empty() {
+  left = "{@game().cards_left().with_noun("card", "cards")} left"
+  if @game().legal_moves().is_empty() {
     "{left}, and no moves. Try hint, undo or restart."
   } else {
     "{left}."
@@ -105,9 +106,9 @@ fn farewell(budget: Int) -> Text {
 }
 
 fn Session.hint(edit self) -> Text {
-  if @game.is_won() { return @status() }
-  match @adviser.hint(@history, @game) {
-    :play(move) => "Play {notation.text(@game, move)}, {notation.described(@game, move)}."
+  if @game().is_won() { return @status() }
+  match @adviser.hint(@playthrough) {
+    :play(move) => "Play {notation.text(@game(), move)}, {notation.described(@game(), move)}."
     :lost(back) => no_win(back)
     :lost_within(back) =>
       "{no_win(back)}\nFewer may do, but it ran out of budget. Ask again to go on."
@@ -120,36 +121,34 @@ fn no_win(back: Int) -> Text {
 }
 
 fn Session.undo(edit self, count_text: Str) -> Text {
-  if @history.is_empty() { return "There's no move to undo." }
-  if count_text.to_int() is some(count) and 1 <= count <= @history.size {
-    @go_back_to(@history.size - count)
+  if @moves_made() == 0 { return "There's no move to undo." }
+  if count_text.to_int() is some(count) and 1 <= count <= @moves_made() {
+    @go_back_to(@moves_made() - count)
   } else {
-    "You can undo up to {@history.size.with_noun("move", "moves")}."
+    "You can undo up to {@moves_made().with_noun("move", "moves")}."
   }
 }
 
 // The boat keeps its size, so this is refused if a card would be in a seat that has gone.
 fn Session.go_back_to(edit self, moves_made: Size) -> Text {
-  claim @game.boat.size == old @game.boat.size and @dealt == old @dealt
-  claim if (old @history).get(moves_made) is some(earlier)
-      and rules.fits(earlier, @game.boat.size) {
-    @game == resized(earlier, @game.boat.size) and @history == (old @history)[..moves_made]
+  claim @game().boat.size == (old self).game().boat.size and @dealt == old @dealt
+  claim if (old @playthrough).turns.get(moves_made) is some(turn)
+      and rules.fits(turn.game, @game().boat.size) {
+    @game() == resized(turn.game, @game().boat.size)
+      and @playthrough.turns == (old @playthrough).turns[..moves_made]
   } else {
     identical(self, old self)
   }
 
-  if moves_made < @history.size {
-    earlier = @history[moves_made]
-    seats = @game.boat.size
-    if earlier.fewest_seats() > seats {
-      further = @history[..moves_made].find_last_where(game => game.fewest_seats() <= seats)
-        else panic("the deal's boat is empty")
-      remedies = "Type seats {earlier.fewest_seats()} first, or undo {@history.size - further}"
-      return "That would leave {last_passenger(earlier)}. {remedies} to go further back."
-    }
-
-    @game = earlier.with_seats(seats)
-    @history.truncate(moves_made)
+  if @playthrough.can_go_back_to(moves_made) {
+    @playthrough.go_back_to(moves_made)
+  } else if moves_made < @moves_made() {
+    earlier = @playthrough.turns[moves_made].game
+    further = @playthrough.turns[..moves_made].find_last_where(
+      turn => turn.game.fewest_seats() <= @game().boat.size
+    ) else panic("the deal's boat is empty")
+    remedies = "Type seats {earlier.fewest_seats()} first, or undo {@moves_made() - further}"
+    return "That would leave {last_passenger(earlier)}. {remedies} to go further back."
   }
 
   @screen()
@@ -159,16 +158,17 @@ const seats_usage = "Type seats and a number from 1 to {max_seats}."
 
 fn Session.change_seats(edit self, count_text: Str) -> Text {
   // Only the boat's size changes: not the deal, its solution, the moves made or any card's place.
-  claim identical(self, Session { ..old self, game: @game })
-  claim resized(@game, max_seats) == resized(old @game, max_seats)
+  claim identical(self, Session { ..old self, playthrough: @playthrough })
+  claim @playthrough.turns == (old @playthrough).turns
+  claim resized(@game(), max_seats) == resized((old self).game(), max_seats)
 
   count = count_text.to_int() else return seats_usage
   seats = SeatCount.of(count) else return seats_usage
-  if seats < @game.fewest_seats() {
-    return "With {last_passenger(@game)}, the boat needs at least {@game.fewest_seats()} seats."
+  if seats < @game().fewest_seats() {
+    return "With {last_passenger(@game())}, the boat needs at least {@game().fewest_seats()} seats."
   }
 
-  @game = @game.with_seats(seats)
+  @playthrough.change_seats(seats)
   @screen()
 }
 
@@ -192,16 +192,13 @@ fn Session.play_all(edit self, words: [Str]) -> Text {
 }
 
 fn Session.play(edit self, word: Str) {
-  typed = notation.parse(word, @game.boat.size)
+  typed = notation.parse(word, @game().boat.size)
     else fail Complaint { message: "That's not a move. Type ? for help." }
-  from = source_of(@game, typed.from)
-  move = Move { from, to: typed.to else only_pile(@game, from) }
-  earlier = @game
-  @game.play(move) catch refusal {
-    fail Complaint { message: explained(earlier, move, refusal) }
+  from = source_of(@game(), typed.from)
+  move = Move { from, to: typed.to else only_pile(@game(), from) }
+  @playthrough.play(move) catch refusal {
+    fail Complaint { message: explained(@game(), move, refusal) }
   }
-
-  @history.push(earlier)
 }
 
 fn source_of(game: Game, typed: TypedSource) -> Source {

@@ -56,10 +56,10 @@ test "a game is played to its end, in either case and with or without targets" {
 test "b is the only card aboard, whichever seat it's in, and undo gives each its seat back" {
   var session = new_session(3)
   _ = session.respond("2b 1b 1b w y")
-  expect session.game.boat == [none, spade(7), none]
+  expect session.game().boat == [none, spade(7), none]
   expect session.respond("b").contains("You won")
   _ = session.respond("undo 2")
-  expect session.game.boat == [none, spade(7), spade(6)]
+  expect session.game().boat == [none, spade(7), spade(6)]
 }
 
 test "the player chooses when both piles take a card" {
@@ -79,18 +79,18 @@ test "a line stops at its first bad move" {
   var session = new_session()
   expect session.respond("1b 2b 2e")
     .ends_with("3 cards left.\nStopped after 1 move. The boat is full.")
-  expect session.game == played(session.dealt.game, [from_column(1, :boat)])
+  expect session.game() == played(session.dealt.game, [from_column(1, :boat)])
 }
 
 test "any typing leaves the game as the rules made it" (words: List<Text>, moves: List<Move>) {
   seats = each(1..=4)
-  var session = new_session(seats), model = copy session.game
+  var session = new_session(seats), model = copy session.game()
   for word in words { _ = session.respond(word) }
   _ = session.respond("restart")
   for move in moves {
     _ = session.respond(typed(move, seats))
     model.play(move) catch _ {}
-    expect session.game == model
+    expect session.game() == model
   }
 }
 
@@ -149,14 +149,15 @@ test "a player with no moves is told so" {
 }
 
 test "a player has no moves only if no seat can take a card or play one" {
-  var session = new_session(2)
-  session.game = game_of(5, 12, ["29"]).with_seats(2)
-  session.game.boat[0] = spade(9)
-  expect session.status() == "3 cards left."
-  session.game.boat[1] = spade(6)
-  expect session.status() == "4 cards left."
-  session.game.boat[1] = spade(7)
-  expect session.status() == "4 cards left, and no moves. Try hint, undo or restart."
+  var session = new_session(2), game = game_of(5, 12, ["29"]).with_seats(2)
+  (second_seat, status) = each(
+    (none, "3 cards left."),
+    (some(spade(6)), "4 cards left."),
+    (some(spade(7)), "4 cards left, and no moves. Try hint, undo or restart."),
+  )
+  game.boat = [spade(9), second_seat]
+  session.playthrough = Playthrough.new(game)
+  expect session.status() == status
 }
 
 test "a win with a larger boat says the most cards that were aboard at once" {
@@ -240,7 +241,7 @@ test "seats takes one number from 1 to 4, on a line of its own" {
   expect session.respond("seats3") == "That's not a move. Type ? for help."
   expect session == new_session(2)
   expect session.respond("1b seats 3").ends_with("That's not a move. Type ? for help.")
-  expect session.game.boat.size == 2 and session.respond("help").contains("seats N")
+  expect session.game().boat.size == 2 and session.respond("help").contains("seats N")
 }
 
 test "a seat that holds a card can't go, even if an earlier one is empty" {
@@ -251,7 +252,7 @@ test "a seat that holds a card can't go, even if an earlier one is empty" {
     == "With J♠ in seat y, the boat needs at least 3 seats."
   expect session == earlier
   _ = session.respond("seats 3")
-  expect session.game.boat == earlier.game.boat[..3]
+  expect session.game().boat == earlier.game().boat[..3]
 }
 
 // Hints
@@ -279,10 +280,10 @@ fn win_by_hints(edit session: Session) {
   }
 
   while not session.is_over() {
-    made = session.history.size
+    made = session.moves_made()
     advice = session.respond("hint").strip_prefix("Play ") else panic("the win was lost")
     _ = session.respond(advice.cut(',').0)
-    expect session.history.size == made + 1
+    expect session.moves_made() == made + 1
   }
 }
 
@@ -291,7 +292,7 @@ test "after any moves, doing what the hints print wins the game" (seed: u64) {
   var session = tight_session(seed, seats) else return
   var generator = random.new(seed)
   for _ in 0..generator.below(10) {
-    move = generator.choice(session.game.legal_moves()) else break
+    move = generator.choice(session.game().legal_moves()) else break
     _ = session.respond(typed(move, seats))
   }
 
@@ -303,7 +304,7 @@ test "after any moves, doing what the hints print wins the game" (seed: u64) {
 // Types moves, hints, undos and changes of size at random, and checks each against a plain model.
 fn meddle(edit session: Session, edit generator: random.Rng) {
   // The model's boat has all four seats, and only the first `seats` may be used.
-  var seats = session.game.boat.size, games: List<Game> = [session.game.with_seats(4)]
+  var seats = session.game().boat.size, games: List<Game> = [session.game().with_seats(4)]
   for _ in 0..generator.below(30) {
     game = games[games.size - 1]
     match generator.below(6) {
@@ -319,14 +320,14 @@ fn meddle(edit session: Session, edit generator: random.Rng) {
         _ = session.respond("hint")
       }
       else => for _ in 0..2 {
-        move = generator.choice(session.game.legal_moves()) else break
+        move = generator.choice(session.game().legal_moves()) else break
         _ = session.respond(typed(move, seats))
         games.push(played(games[games.size - 1], [move]))
       }
     }
 
-    expect session.game.boat.size == seats and session.history.size == games.size - 1
-    expect session.game.with_seats(4) == games[games.size - 1]
+    expect session.game().boat.size == seats and session.moves_made() == games.size - 1
+    expect session.game().with_seats(4) == games[games.size - 1]
   }
 }
 

@@ -54,34 +54,6 @@ pub fn Win.resumed_at(self, game: Game) -> Win? {
   Win.of(game, [])
 }
 
-// Returns this win with the moves that led to it in front. `history` has the game before each of
-// them, with the boat that it had then, so the whole win is for the largest boat.
-pub fn Win.reached_through(self, history: [Game]) -> Win {
-  games = (history + [@game]).map(game => game.with_seats(rules.max_seats))
-  made = List.filled_by(history.size, at => move_between(games[at], games[at + 1]))
-  Win.of(games[0], made + @moves) else panic("more seats lose no win")
-}
-
-// The games are one move apart, and have the same size of boat.
-fn move_between(earlier: Game, later: Game) -> Move {
-  from = source_between(earlier, later)
-  if later.cards_aboard() > earlier.cards_aboard() { return Move { from, to: :boat } }
-  is_on_flood = earlier.card_at(from) == later.flood and earlier.ebb == later.ebb
-  Move { from, to: if is_on_flood { :flood } else { :ebb } }
-}
-
-fn source_between(earlier: Game, later: Game) -> rules.Source {
-  for index, column in earlier.columns {
-    if column.size > later.columns[index].size { return :column(index) }
-  }
-
-  for seat, card in earlier.boat {
-    if card != later.boat[seat] { return :seat(seat) }
-  }
-
-  panic("a move takes a card from somewhere")
-}
-
 fn is_same_but_for_seats(one: Game, other: Game) -> Bool {
   (one.flood, one.ebb) == (other.flood, other.ebb)
     and one.columns == other.columns

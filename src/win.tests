@@ -71,26 +71,6 @@ test "a win with any boat is a win with a larger one, by the same moves" (seed: 
   }
 }
 
-test "a win takes in the moves that led to it, whatever boat each was made with" {
-  game = game_of(5, 12, ["678", "J"]).with_seats(4)
-  moves = [
-    from_column(2, :ebb),
-    from_column(1, :boat),
-    from_column(1, :boat),
-    from_column(1, :flood),
-    from_boat(:flood, seat: 1),
-    from_boat(:flood, seat: 0),
-  ]
-
-  games = List.filled_by(7, at => {
-    samples.played(game, moves[..at]).with_seats([1, 1, 3, 2, 4, 1, 2][at])
-  })
-
-  made = each(0..=6)
-  rest = Win.of(games[made].with_seats(2), moves[made..]) else panic("these win")
-  expect rest.reached_through(games[..made]) == Win.of(game, moves)
-}
-
 test "the longest win that the rules allow takes every card through the boat" {
   game = game_of(5, 12, List.filled(10, "55555"))
   moves = List

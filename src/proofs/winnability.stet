@@ -2,8 +2,8 @@
 // This is all proof, and none of it is built.
 import ../cards { Rank }
 import ../rules {
-  ColumnIndex, Game, Move, SeatCount, after_move, fits, resized, first_empty_seat, is_cleared,
-  is_legal, max_seats, moved_card, seats_with, wins,
+  ColumnIndex, Game, Move, SeatCount, Turn, after_move, fits, resized, first_empty_seat, is_cleared,
+  is_legal, moved_card, seats_with, wins,
 }
 
 pub spec fn can_be_won(game: Game) -> Bool {
@@ -50,31 +50,24 @@ pub proof fn a_win_shows_it(game: Game, moves: [Move]) {
 }
 
 // A game that's lost with some boat stays lost with it, for as long as that boat would have done.
-pub proof fn lost_stays_lost(games: [Game], seats: SeatCount) {
-  require rules.is_line_of_play(games), every game in games { fits(game, seats) }
-  require if games.first() is some(first) { not can_be_won_with(first, seats) }
-  decreases games.size
-  claim every game in games { not can_be_won_with(game, seats) }
+pub proof fn lost_stays_lost(turns: [Turn], seats: SeatCount) {
+  require rules.is_line_of_play(turns), every turn in turns { fits(turn.game, seats) }
+  require if turns.first() is some(first) { not can_be_won_with(first.game, seats) }
+  decreases turns.size
+  claim every turn in turns { not can_be_won_with(turn.game, seats) }
 
-  if games.size < 2 { return }
-  no_move_saves(games[0], games[1], seats)
-  lost_stays_lost(games[1..], seats)
+  if turns.size < 2 { return }
+  no_move_saves(turns[0], turns[1].game, seats)
+  lost_stays_lost(turns[1..], seats)
 }
 
-proof fn no_move_saves(earlier: Game, later: Game, seats: SeatCount) {
-  require rules.leads_to(earlier, later), fits(earlier, seats), not can_be_won_with(earlier, seats)
+proof fn no_move_saves(turn: Turn, later: Game, seats: SeatCount) {
+  require rules.leads_to(turn, later), fits(turn.game, seats), not can_be_won_with(turn.game, seats)
   claim not can_be_won_with(later, seats)
 
-  prove every move: Move {
-    if is_legal(earlier, move)
-        and resized(after_move(earlier, move), max_seats) == resized(later, max_seats) {
-      not can_be_won_with(later, seats)
-    }
-  } by {
-    if fits(later, seats) {
-      prove is_legal(resized(earlier, seats), move)
-      prove after_move(resized(earlier, seats), move) == resized(later, seats)
-    }
+  if fits(later, seats) {
+    prove is_legal(resized(turn.game, seats), turn.move)
+    prove after_move(resized(turn.game, seats), turn.move) == resized(later, seats)
   }
 }
 
