@@ -1,4 +1,5 @@
 // Finds a winning move for the player, or else a point to go back to.
+import ./known_wins { KnownWins }
 import ./playthrough { Playthrough }
 import ./rules { Game, Move, SeatCount, Turn, after_move, is_legal }
 import ./search { Solver, Verdict, was_misled }
@@ -16,11 +17,7 @@ pub type Hint =
 pub type Adviser {
   solver: Solver,
   pub readonly budget: Int,
-  dealt: Win,
-  // The latest win that a search found.
-  found: Win,
-  // The latest win that a hint had, from the deal on: the player's moves, and then the hint's.
-  advised: Win,
+  pub readonly wins: KnownWins,
   // The latest games in which no smaller boat found a win. Trying those boats again would find
   // none either, and would empty the table.
   tried_smaller: List<Game> = [],
@@ -33,7 +30,7 @@ const max_tried_smaller = 2 * rules.column_count * rules.column_height
 pub fn Adviser.new(dealt: Win, take solver: Solver, budget: Int) -> Adviser {
   require budget >= 0
 
-  Adviser { solver, budget, dealt, found: dealt, advised: dealt }
+  Adviser { solver, budget, wins: KnownWins.new(dealt) }
 }
 
 // Earlier games are judged with the boat that the player has now.
@@ -42,6 +39,8 @@ pub fn Adviser.hint(edit self, playthrough: Playthrough) -> Hint {
   spec turns = playthrough.turns
 
   require not playthrough.game.is_won()
+  proved require playthrough.deal() == @wins.solution.game
+  claim @wins.solution == old @wins.solution
   claim if result is :play(move) {
     is_legal(game, move) and winnability.can_be_won(after_move(game, move))
   }
@@ -57,18 +56,17 @@ pub fn Adviser.hint(edit self, playthrough: Playthrough) -> Hint {
     was_misled() or are_lost(turns[turns.size - back + 1..], game.boat.size)
   }
 
-  match @judge_with_smaller_boats(playthrough.game) {
-    :won(win) => {
-      proof winnability.a_win_shows_it(after_move(game, win.moves[0]), win.moves[1..])
-      @advised = playthrough.whole_win(playthrough.turns.size, win)
-      :play(win.moves[0])
-    }
-    :dead_end => {
-      way = @way_back(playthrough)
-      if way.is_shortest { :lost(way.moves) } else { :lost_within(way.moves) }
-    }
-    :cut_short => :unsure(@way_back(playthrough).moves)
+  verdict = @judge_with_smaller_boats(playthrough.game)
+  if verdict is :won(win) {
+    proof winnability.a_win_shows_it(after_move(game, win.moves[0]), win.moves[1..])
+    @wins.keep_advised(playthrough, playthrough.turns.size, win)
+    return :play(win.moves[0])
   }
+
+  way = @way_back(playthrough)
+  @wins.keep_advised(playthrough, playthrough.turns.size - way.moves, way.win)
+  if verdict is :cut_short { return :unsure(way.moves) }
+  if way.is_shortest { :lost(way.moves) } else { :lost_within(way.moves) }
 }
 
 // A smaller boat has far fewer positions to search. Its win is a win with this boat too, but its
@@ -92,7 +90,7 @@ fn Adviser.judge_with_smaller_boats(edit self, game: Game) -> Verdict {
 }
 
 // It's known to be the shortest only if dead ends rule out every later game in the history.
-data WayBack { moves: Int, is_shortest: Bool }
+data WayBack { moves: Int, win: Win, is_shortest: Bool }
 
 spec fn are_lost(turns: [Turn], seats: SeatCount) -> Bool {
   every turn in turns { not can_be_won_with(turn.game, seats) }
@@ -117,7 +115,7 @@ fn Adviser.way_back(edit self, playthrough: Playthrough) -> WayBack {
 
   // Before the last known win, a search that was cut short would send the player back for nothing.
   var winnable = turns.find_last_where(turn => {
-    turn.game.fewest_seats() <= seats and @known_win(turn.game.with_seats(seats)) is not none
+    turn.game.fewest_seats() <= seats and @wins.resumed_at(turn.game.with_seats(seats)) is not none
   }) else panic("the history starts with the deal")
 
   // Games that need a larger boat are gaps in the history. The moves across one may have saved a
@@ -170,11 +168,8 @@ fn Adviser.way_back(edit self, playthrough: Playthrough) -> WayBack {
     winnability.lost_stays_lost(turns[beyond..end], seats)
   }
 
-  // The solution is always kept, so going back along it is no reason to give up another win.
-  win = @known_win(playthrough.game_at(winnable)) else panic("its win is still known")
-  whole = playthrough.whole_win(winnable, win)
-  if whole.moves != @dealt.moves { @advised = whole }
-  WayBack { moves: turns.size - winnable, is_shortest: is_shortest and is_rest_lost }
+  win = @wins.resumed_at(playthrough.game_at(winnable)) else panic("its win is still known")
+  WayBack { moves: turns.size - winnable, win, is_shortest: is_shortest and is_rest_lost }
 }
 
 // A win that's already known comes first, so a player who follows the hints is never let down by
@@ -183,17 +178,9 @@ fn Adviser.judge(edit self, game: Game) -> Verdict {
   claim if result is :won(win) { win.game == game and winnability.can_be_won(game) }
   claim if result is :dead_end { was_misled() or not winnability.can_be_won(game) }
 
-  if @known_win(game) is some(win) { return :won(win) }
+  if @wins.resumed_at(game) is some(win) { return :won(win) }
   verdict = @solver.solve(game, @budget)
   proof if verdict is :won(win) { winnability.a_win_shows_it(game, win.moves) }
-  if verdict is :won(win) { @found = win }
+  if verdict is :won(win) { @wins.keep_found(win) }
   verdict
-}
-
-fn Adviser.known_win(self, game: Game) -> Win? {
-  claim if result is some(win) { win.game == game and winnability.can_be_won(game) }
-
-  known = @advised.resumed_at(game) else @found.resumed_at(game) else @dealt.resumed_at(game)
-  proof if known is some(win) { winnability.a_win_shows_it(game, win.moves) }
-  known
 }

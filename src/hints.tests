@@ -14,10 +14,10 @@ fn small_win(seed: u64, seats: Int, edit solver: Solver) -> Win {
 }
 
 // It takes over the dealer's dead ends, as it does in a real game.
-fn new_adviser(seed: u64, seats: Int, budget: Int) -> Adviser {
+fn new_game(seed: u64, seats: Int, budget: Int) -> (Adviser, Playthrough) {
   var solver = Solver.new(12)
   dealt = small_win(seed, seats, edit solver)
-  Adviser.new(dealt, solver, budget)
+  (Adviser.new(dealt, solver, budget), Playthrough.new(dealt.game))
 }
 
 fn playthrough_of(deal: Game, moves: [Move]) -> Playthrough {
@@ -62,8 +62,8 @@ fn expect_true(hint: Hint, playthrough: Playthrough, edit known: Map<Game, Bool>
 
 // Plays at random until no move is left, and asks for a hint before each.
 fn wander(seed: u64, seats: Int, budget: Int, check: fn(Hint, Playthrough)) {
-  var adviser = new_adviser(seed, seats, budget), generator = random.new(seed)
-  var playthrough = Playthrough.new(adviser.dealt.game)
+  var (adviser, playthrough) = new_game(seed, seats, budget)
+  var generator = random.new(seed)
   while not playthrough.game.is_won() {
     check(adviser.hint(playthrough), playthrough)
     move = generator.choice(playthrough.game.legal_moves()) else break
@@ -88,8 +88,8 @@ test "with too small a budget, what a hint says is still true" (seed: u64) {
 
 // Each hint has its own budget here, since a real game's positions differ widely in their cost.
 test "as play goes on, no hint goes back past a game that an earlier one vouched for" (seed: u64) {
-  var adviser = new_adviser(seed, each(1..=4), 0), generator = random.new(seed)
-  var playthrough = Playthrough.new(adviser.dealt.game), safe_moves = 0
+  var (adviser, playthrough) = new_game(seed, each(1..=4), 0)
+  var generator = random.new(seed), safe_moves = 0
   while generator.choice(playthrough.game.legal_moves()) is some(move) {
     adviser.budget = [0, 5, 1_000_000][generator.below(3)]
     kept_moves = match adviser.hint(playthrough) {
@@ -104,9 +104,8 @@ test "as play goes on, no hint goes back past a game that an earlier one vouched
 }
 
 test "following the hints wins, with no budget left for them" (seed: u64) {
-  var adviser = new_adviser(seed, each(1..=4), 1_000_000)
-  deal = adviser.dealt.game
-  var playthrough = playthrough_of(deal, [deal.legal_moves().last() else panic("it can be won")])
+  var (adviser, playthrough) = new_game(seed, each(1..=4), 1_000_000)
+  playthrough.play(playthrough.game.legal_moves().last() else panic("it can be won"))
   if adviser.hint(playthrough) is not :play(_) { return }
   adviser.budget = 0
   while not playthrough.game.is_won() {
@@ -131,8 +130,8 @@ test "a game that's known to be lost with one seat is won with two" {
 
 // Plays at random with a boat that keeps changing, and asks for a hint with each size that fits.
 fn wander_with_changes(seed: u64, budget: Int, check: fn(Hint, Playthrough)) {
-  var adviser = new_adviser(seed, 4, budget), generator = random.new(seed)
-  var playthrough = Playthrough.new(adviser.dealt.game)
+  var (adviser, playthrough) = new_game(seed, 4, budget)
+  var generator = random.new(seed)
   while not playthrough.game.is_won() {
     for seats in playthrough.game.fewest_seats()..=4 {
       playthrough.change_seats(seats)
@@ -252,9 +251,9 @@ fn follow_hints(edit adviser: Adviser, start: Playthrough) -> List<Move> {
 
 test "the hints follow a win of my boat, or else of the smallest that finds one" (seed: u64) {
   var adviser = real_adviser(seed), generator = random.new(seed)
-  playthrough = opening(adviser.dealt.game, each(2..=4), edit generator)
+  playthrough = opening(adviser.wins.solution.game, each(2..=4), edit generator)
   game = playthrough.game
-  if adviser.dealt.resumed_at(game) is not none { return }
+  if adviser.wins.solution.resumed_at(game) is not none { return }
   for seats in [game.boat.size] + [1, 2, 3].filter(n => game.fewest_seats() <= n < game.boat.size) {
     var solver = Solver.new(8)
     verdict = solver.solve(game.with_seats(seats), scant_budget)
@@ -289,7 +288,7 @@ test "asking again gets as far as searching again with my boat, in one more hint
   var long_waits = 0
   for seed in 0..200 {
     var generator = random.new(u64(seed))
-    dealt = real_adviser(1000 * u64(seed)).dealt
+    dealt = real_adviser(1000 * u64(seed)).wins.solution
     playthrough = opening(dealt.game, 2 + seed % 3, edit generator)
     other = opening(dealt.game, playthrough.game.boat.size, edit generator)
     searches = searches_needed(playthrough.game) else continue

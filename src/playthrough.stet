@@ -52,9 +52,7 @@ pub fn Playthrough.go_back_to(edit self, moves_made: Size) {
 
 // Takes a win from the game that was reached after that many moves, and puts those moves in front.
 pub fn Playthrough.whole_win(self, moves_made: Size, rest: Win) -> Win {
-  proved require moves_made <= @turns.size
-  proved require resized(rest.game, max_seats)
-    == resized(@turns.get(moves_made)?.game else @game, max_seats)
+  proved require @has_reached(moves_made, rest.game)
   claim result.game == @deal()
   claim result.moves == @turns[..moves_made].map(turn => turn.move) + rest.moves
   claim Win.of never returned none
@@ -62,4 +60,10 @@ pub fn Playthrough.whole_win(self, moves_made: Size, rest: Win) -> Win {
   proof turns_keep_a_win(@turns[..moves_made], rest.game, rest.moves)
   made = @turns[..moves_made].map(turn => turn.move)
   Win.of(@deal(), made + rest.moves) else panic("more seats lose no win")
+}
+
+// That many moves led to that game, whatever the size of its boat.
+pub spec fn Playthrough.has_reached(self, moves_made: Int, game: Game) -> Bool {
+  0 <= moves_made <= @turns.size
+    and resized(game, max_seats) == resized(@turns.get(moves_made)?.game else @game, max_seats)
 }

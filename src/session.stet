@@ -34,21 +34,20 @@ pub const help = """
   """
 
 pub type Session {
-  dealt: Win,
   adviser: Adviser,
   style: Style,
   playthrough: Playthrough,
   has_quit: Bool = false,
 }
   // However the boat has changed, a restart goes back to the cards that were dealt.
-  claim @playthrough.deal() == resized(@dealt.game, max_seats)
+  claim @playthrough.deal() == @adviser.wins.solution.game
 
 // Why a line couldn't be carried out, in words for the player.
 type Complaint { message: Text }
 
 pub fn Session.new(dealt: Win, take solver: Solver, budget: Int, style: Style) -> Session {
   adviser = Adviser.new(dealt, solver, budget)
-  Session { dealt, adviser, style, playthrough: Playthrough.new(dealt.game) }
+  Session { adviser, style, playthrough: Playthrough.new(dealt.game) }
 }
 
 fn Session.game(self) -> read Game { @playthrough.game }
@@ -63,7 +62,7 @@ pub fn Session.respond(edit self, line: Str) -> Text {
     [] => @screen()
     ["help" | "?"] => help
     ["hint" | "h"] => @hint()
-    ["solution"] => "From the deal:\n{notation.solution(@dealt)}"
+    ["solution"] => "From the deal:\n{notation.solution(@adviser.wins.solution)}"
     ["restart"] => @go_back_to(0)
     ["undo" | "u"] => @undo("1")
     ["undo" | "u", count] => @undo(count)
@@ -131,7 +130,7 @@ fn Session.undo(edit self, count_text: Str) -> Text {
 
 // The boat keeps its size, so this is refused if a card would be in a seat that has gone.
 fn Session.go_back_to(edit self, moves_made: Size) -> Text {
-  claim @game().boat.size == (old self).game().boat.size and @dealt == old @dealt
+  claim @game().boat.size == (old self).game().boat.size and identical(@adviser, old @adviser)
   claim if (old @playthrough).turns.get(moves_made) is some(turn)
       and rules.fits(turn.game, @game().boat.size) {
     @game() == resized(turn.game, @game().boat.size)

@@ -79,7 +79,7 @@ test "a line stops at its first bad move" {
   var session = new_session()
   expect session.respond("1b 2b 2e")
     .ends_with("3 cards left.\nStopped after 1 move. The boat is full.")
-  expect session.game() == played(session.dealt.game, [from_column(1, :boat)])
+  expect session.game() == played(new_session().game(), [from_column(1, :boat)])
 }
 
 test "any typing leaves the game as the rules made it" (words: List<Text>, moves: List<Move>) {
@@ -335,7 +335,7 @@ test "however the seats were changed, the hints win, and so does the solution" (
   var session = tight_session(seed, each(1..=4)) else return
   var generator = random.new(seed)
   solution = session.respond("solution")
-  length = session.dealt.moves.size
+  length = session.adviser.wins.solution.moves.size
   meddle(edit session, edit generator)
   win_by_hints(edit session)
   expect session.respond("solution") == solution
