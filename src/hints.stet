@@ -1,5 +1,5 @@
 // Finds a winning move for the player, or else a point to go back to.
-import ./known_wins { KnownWins }
+import ./known_wins { KnownWins, WinnablePoint }
 import ./playthrough { Playthrough }
 import ./rules { Game, Move, SeatCount, Turn, after_move, is_legal }
 import ./search { Solver, Verdict, was_misled }
@@ -59,14 +59,15 @@ pub fn Adviser.hint(edit self, playthrough: Playthrough) -> Hint {
   verdict = @judge_with_smaller_boats(playthrough.game)
   if verdict is :won(win) {
     proof winnability.a_win_shows_it(after_move(game, win.moves[0]), win.moves[1..])
-    @wins.keep_advised(playthrough, playthrough.turns.size, win)
+    @wins.keep_advised(playthrough, WinnablePoint { moves_made: playthrough.turns.size, win })
     return :play(win.moves[0])
   }
 
-  way = @way_back(playthrough)
-  @wins.keep_advised(playthrough, playthrough.turns.size - way.moves, way.win)
-  if verdict is :cut_short { return :unsure(way.moves) }
-  if way.is_shortest { :lost(way.moves) } else { :lost_within(way.moves) }
+  way = @search_back(playthrough)
+  @wins.keep_advised(playthrough, way.to)
+  back = playthrough.turns.size - way.to.moves_made
+  if verdict is :cut_short { return :unsure(back) }
+  if way.is_shortest { :lost(back) } else { :lost_within(back) }
 }
 
 // A smaller boat has far fewer positions to search. Its win is a win with this boat too, but its
@@ -89,75 +90,111 @@ fn Adviser.judge_with_smaller_boats(edit self, game: Game) -> Verdict {
   @judge(game)
 }
 
-// It's known to be the shortest only if dead ends rule out every later game in the history.
-data WayBack { moves: Int, win: Win, is_shortest: Bool }
+// It's known to be the shortest only if dead ends rule out every later point.
+data WayBack { to: WinnablePoint, is_shortest: Bool }
+
+// Searches for the latest point that the player can go back to and still win.
+fn Adviser.search_back(edit self, playthrough: Playthrough) -> WayBack {
+  spec turns = playthrough.turns
+  spec seats = playthrough.game.boat.size
+
+  claim @wins.solution == old @wins.solution
+  claim result.to.is_earlier_in(playthrough)
+  claim can_be_won_with(turns[result.to.moves_made].game, seats)
+  claim if result.is_shortest {
+    was_misled() or are_lost(turns[result.to.moves_made + 1..], seats)
+  }
+
+  // Before the last known win, a search that was cut short would send the player back for nothing.
+  known = @wins.latest_point(playthrough)
+  stretch = @search_stretches(playthrough, known)
+  way = @bisect(playthrough, stretch)
+  proof winnability.a_win_shows_it(way.to.win.game, way.to.win.moves)
+  WayBack { to: way.to, is_shortest: way.is_shortest and stretch.is_rest_lost }
+}
+
+// Games that need a larger boat are gaps in the playthrough, and a stretch has none. It runs up to
+// `end`, and `is_rest_lost` says whether dead ends rule out every game from there on.
+data Stretch { start: WinnablePoint, end: Size, is_rest_lost: Bool }
+
+spec fn Stretch.is_in(self, playthrough: Playthrough) -> Bool {
+  @start.is_earlier_in(playthrough)
+    and @start.moves_made < @end <= playthrough.turns.size
+    and every at in @start.moves_made..@end {
+      rules.fits(playthrough.turns[at].game, playthrough.game.boat.size)
+    }
+}
 
 spec fn are_lost(turns: [Turn], seats: SeatCount) -> Bool {
   every turn in turns { not can_be_won_with(turn.game, seats) }
 }
 
-fn Adviser.way_back(edit self, playthrough: Playthrough) -> WayBack {
-  claim 1 <= result.moves <= playthrough.turns.size
-  claim can_be_won_with(
-    playthrough.turns[playthrough.turns.size - result.moves].game,
-    playthrough.game.boat.size,
-  )
-  claim if result.is_shortest {
-    was_misled()
-      or are_lost(
-        playthrough.turns[playthrough.turns.size - result.moves + 1..],
-        playthrough.game.boat.size,
-      )
-  }
+// Returns the latest stretch whose first game is found to be winnable, or else the one that starts
+// at `known`. The moves across a gap may have saved a lost game, so each stretch has to be judged.
+fn Adviser.search_stretches(
+  edit self,
+  playthrough: Playthrough,
+  take known: WinnablePoint,
+) -> Stretch {
+  spec turns = playthrough.turns
+  spec seats = playthrough.game.boat.size
 
-  turns = playthrough.turns
-  seats = playthrough.game.boat.size
+  proved require known.is_earlier_in(playthrough)
+  claim @wins.solution == old @wins.solution
+  claim result.is_in(playthrough)
+  claim if result.is_rest_lost { was_misled() or are_lost(turns[result.end..], seats) }
 
-  // Before the last known win, a search that was cut short would send the player back for nothing.
-  var winnable = turns.find_last_where(turn => {
-    turn.game.fewest_seats() <= seats and @wins.resumed_at(turn.game.with_seats(seats)) is not none
-  }) else panic("the history starts with the deal")
-
-  // Games that need a larger boat are gaps in the history. The moves across one may have saved a
-  // lost game, so each stretch that follows a gap is judged by its first game, latest first.
-  var beyond = turns.size, is_rest_lost = true
-  for gap in reverse winnable + 1..turns.size {
-    invariant winnable < gap <= beyond <= turns.size
-      and can_be_won_with(turns[winnable].game, seats)
-    invariant every at in gap..beyond { rules.fits(turns[at].game, seats) }
-    invariant if is_rest_lost { was_misled() or are_lost(turns[beyond..], seats) }
+  var end = playthrough.turns.size, is_rest_lost = true
+  for gap in reverse known.moves_made + 1..playthrough.turns.size {
+    invariant known.moves_made < gap <= end <= turns.size
+    invariant every at in gap..end { rules.fits(turns[at].game, seats) }
+    invariant if is_rest_lost { was_misled() or are_lost(turns[end..], seats) }
 
     if playthrough.can_go_back_to(gap) { continue }
-    if gap + 1 < beyond {
-      verdict = @judge(playthrough.game_at(gap + 1))
-      if verdict is :won(_) {
-        winnable = gap + 1
-        break
+    first = gap + 1
+    if first < end {
+      verdict = @judge(playthrough.game_at(first))
+      if verdict is :won(win) {
+        return Stretch { start: WinnablePoint { moves_made: first, win }, end, is_rest_lost }
       }
 
       if verdict is :cut_short { is_rest_lost = false }
       proof if is_rest_lost and not was_misled() {
-        winnability.lost_stays_lost(turns[gap + 1..beyond], seats)
+        winnability.lost_stays_lost(turns[first..end], seats)
       }
     }
 
-    beyond = gap
+    end = gap
   }
 
-  // Within a stretch, a game that's lost stays lost, so a few searches can bisect it.
-  var is_shortest = true
-  spec end = beyond
-  while beyond - winnable > 1 {
-    invariant 0 <= winnable < beyond <= end and can_be_won_with(turns[winnable].game, seats)
-    invariant every at in winnable..end { rules.fits(turns[at].game, seats) }
-    invariant if is_shortest and beyond < end {
+  Stretch { start: known, end, is_rest_lost }
+}
+
+// Returns the way back within one stretch. There a game that's lost stays lost, so a few searches
+// do.
+fn Adviser.bisect(edit self, playthrough: Playthrough, stretch: Stretch) -> WayBack {
+  spec turns = playthrough.turns
+  spec seats = playthrough.game.boat.size
+
+  proved require stretch.is_in(playthrough)
+  claim @wins.solution == old @wins.solution
+  claim result.to.is_earlier_in(playthrough) and result.to.moves_made < stretch.end
+  claim if result.is_shortest {
+    was_misled() or are_lost(turns[result.to.moves_made + 1..stretch.end], seats)
+  }
+
+  var winnable = stretch.start, beyond = stretch.end, is_shortest = true
+  while beyond - winnable.moves_made > 1 {
+    invariant stretch.start.moves_made <= winnable.moves_made < beyond <= stretch.end
+    invariant winnable.is_earlier_in(playthrough)
+    invariant if is_shortest and beyond < stretch.end {
       was_misled() or not can_be_won_with(turns[beyond].game, seats)
     }
 
-    middle = (winnable + beyond) / 2
+    middle = (winnable.moves_made + beyond) / 2
     verdict = @judge(playthrough.game_at(middle))
-    if verdict is :won(_) {
-      winnable = middle
+    if verdict is :won(win) {
+      winnable = WinnablePoint { moves_made: middle, win }
     } else {
       beyond = middle
       is_shortest = verdict is :dead_end
@@ -165,11 +202,10 @@ fn Adviser.way_back(edit self, playthrough: Playthrough) -> WayBack {
   }
 
   proof if is_shortest and not was_misled() {
-    winnability.lost_stays_lost(turns[beyond..end], seats)
+    winnability.lost_stays_lost(turns[beyond..stretch.end], seats)
   }
 
-  win = @wins.resumed_at(playthrough.game_at(winnable)) else panic("its win is still known")
-  WayBack { moves: turns.size - winnable, win, is_shortest: is_shortest and is_rest_lost }
+  WayBack { to: winnable, is_shortest }
 }
 
 // A win that's already known comes first, so a player who follows the hints is never let down by

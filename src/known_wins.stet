@@ -17,6 +17,16 @@ pub type KnownWins {
   claim if @advised is some(win) { win.game == @solution.game }
   claim if @found is some(win) { win.game.boat.size == max_seats }
 
+// A point in a playthrough, and a win from there with the boat that the player has now.
+pub data WinnablePoint { moves_made: Size, win: Win }
+
+// The player can go back to this point, and would then have the win's game.
+pub spec fn WinnablePoint.is_earlier_in(self, playthrough: Playthrough) -> Bool {
+  turn = playthrough.turns.get(@moves_made) else return false
+  seats = playthrough.game.boat.size
+  rules.fits(turn.game, seats) and @win.game == rules.resized(turn.game, seats)
+}
+
 pub fn KnownWins.new(dealt: Win) -> KnownWins {
   KnownWins { solution: dealt.with_seats(max_seats) }
 }
@@ -30,16 +40,31 @@ pub fn KnownWins.resumed_at(self, game: Game) -> Win? {
   known
 }
 
+// Returns the latest point that the player can go back to, and that one of these wins passes
+// through.
+pub fn KnownWins.latest_point(self, playthrough: Playthrough) -> WinnablePoint {
+  claim result.is_earlier_in(playthrough)
+
+  for moves_made in reverse 0..playthrough.turns.size {
+    if not playthrough.can_go_back_to(moves_made) { continue }
+    if @resumed_at(playthrough.game_at(moves_made)) is some(win) {
+      return WinnablePoint { moves_made, win }
+    }
+  }
+
+  panic("the solution passes through the deal")
+}
+
 pub fn KnownWins.keep_found(edit self, win: Win) { @found = win.with_seats(max_seats) }
 
-// A hint has a win from the game that was reached after that many moves. That's the present game if
-// it gives a move, and an earlier one if it sends the player back.
-pub fn KnownWins.keep_advised(edit self, playthrough: Playthrough, moves_made: Size, win: Win) {
+// A hint's win starts at the present game if it gives a move, and earlier if it sends the player
+// back.
+pub fn KnownWins.keep_advised(edit self, playthrough: Playthrough, point: WinnablePoint) {
   proved require playthrough.deal() == @solution.game
-  proved require playthrough.has_reached(moves_made, win.game)
+  proved require playthrough.has_reached(point.moves_made, point.win.game)
 
-  whole = playthrough.whole_win(moves_made, win)
-  is_sent_back = moves_made < playthrough.turns.size
+  whole = playthrough.whole_win(point.moves_made, point.win)
+  is_sent_back = point.moves_made < playthrough.turns.size
 
   // The solution is always kept, so going back along it is no reason to give up another win.
   if not (is_sent_back and whole == @solution) { @advised = whole }
