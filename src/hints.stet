@@ -20,12 +20,21 @@ pub type Adviser {
   pub readonly wins: KnownWins,
   // The latest games in which no smaller boat found a win. Trying those boats again would find
   // none either, and would empty the table.
-  tried_smaller: List<Game> = [],
+  tried_smaller: RecentGames = RecentGames {},
 } where budget >= 0
-  claim @tried_smaller.size <= max_tried_smaller
+
+type RecentGames { games: List<Game> = [] }
+  claim @games.size <= max_recent_games
 
 // This keeps memory from growing, and is enough for every game in the longest line of play.
-const max_tried_smaller = 2 * rules.column_count * rules.column_height
+const max_recent_games = 2 * rules.column_count * rules.column_height
+
+fn RecentGames.has(self, game: Game) -> Bool { @games.has(game) }
+
+fn RecentGames.add(edit self, game: Game) {
+  if @games.size == max_recent_games { _ = @games.remove(0) }
+  @games.push(game)
+}
 
 pub fn Adviser.new(dealt: Win, take solver: Solver, budget: Int) -> Adviser {
   require budget >= 0
@@ -56,7 +65,7 @@ pub fn Adviser.hint(edit self, playthrough: Playthrough) -> Hint {
     was_misled() or are_lost(turns[turns.size - back + 1..], game.boat.size)
   }
 
-  verdict = @judge_with_smaller_boats(playthrough.game)
+  verdict = @judge_thoroughly(playthrough.game)
   if verdict is :won(win) {
     proof winnability.a_win_shows_it(after_move(game, win.moves[0]), win.moves[1..])
     @wins.keep_advised(playthrough, WinnablePoint { moves_made: playthrough.turns.size, win })
@@ -70,24 +79,36 @@ pub fn Adviser.hint(edit self, playthrough: Playthrough) -> Hint {
   if way.is_shortest { :lost(back) } else { :lost_within(back) }
 }
 
-// A smaller boat has far fewer positions to search. Its win is a win with this boat too, but its
-// dead end shows nothing.
-fn Adviser.judge_with_smaller_boats(edit self, game: Game) -> Verdict {
+// Judges a game with its own boat, and if the budget runs out, looks for a smaller boat's win.
+fn Adviser.judge_thoroughly(edit self, game: Game) -> Verdict {
+  claim @wins.solution == old @wins.solution
   claim if result is :won(win) { win.game == game }
   claim if result is :dead_end { was_misled() or not winnability.can_be_won(game) }
 
   verdict = @judge(game)
-  has_spare_seat = game.fewest_seats() < game.boat.size
-  if verdict is not :cut_short or not has_spare_seat or @tried_smaller.has(game) { return verdict }
-  for seats in game.fewest_seats()..game.boat.size {
-    if @judge(game.with_seats(seats)) is :won(win) { return :won(win.with_seats(game.boat.size)) }
-  }
-
-  if @tried_smaller.size == max_tried_smaller { _ = @tried_smaller.remove(0) }
-  @tried_smaller.push(game)
+  if verdict is not :cut_short or not @has_untried_boats(game) { return verdict }
+  if @search_smaller_boats(game) is some(win) { return :won(win) }
+  @tried_smaller.add(game)
 
   // Those searches emptied the table. This one fills it again, for the way back and the next hint.
   @judge(game)
+}
+
+fn Adviser.has_untried_boats(self, game: Game) -> Bool {
+  game.fewest_seats() < game.boat.size and not @tried_smaller.has(game)
+}
+
+// A smaller boat has far fewer positions to search. Its win is a win with this boat too, but its
+// dead end shows nothing.
+fn Adviser.search_smaller_boats(edit self, game: Game) -> Win? {
+  claim @wins.solution == old @wins.solution
+  claim if result is some(win) { win.game == game }
+
+  for seats in game.fewest_seats()..game.boat.size {
+    if @judge(game.with_seats(seats)) is :won(win) { return win.with_seats(game.boat.size) }
+  }
+
+  none
 }
 
 // It's known to be the shortest only if dead ends rule out every later point.
@@ -211,6 +232,7 @@ fn Adviser.bisect(edit self, playthrough: Playthrough, stretch: Stretch) -> WayB
 // A win that's already known comes first, so a player who follows the hints is never let down by
 // the budget or by a collision.
 fn Adviser.judge(edit self, game: Game) -> Verdict {
+  claim @wins.solution == old @wins.solution
   claim if result is :won(win) { win.game == game and winnability.can_be_won(game) }
   claim if result is :dead_end { was_misled() or not winnability.can_be_won(game) }
 
