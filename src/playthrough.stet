@@ -36,6 +36,15 @@ pub fn Playthrough.can_go_back_to(self, moves_made: Size) -> Bool {
   @turns.get(moves_made) is some(turn) and turn.game.fewest_seats() <= @game.boat.size
 }
 
+// Returns the latest point before that one which the player can go back to.
+pub fn Playthrough.latest_stop_before(self, moves_made: Size) -> Size {
+  for earlier in reverse 0..moves_made {
+    if @can_go_back_to(earlier) { return earlier }
+  }
+
+  panic("the deal's boat is empty")
+}
+
 // Returns the game that going back to that point would give.
 pub fn Playthrough.game_at(self, moves_made: Size) -> Game {
   require @can_go_back_to(moves_made)

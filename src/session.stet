@@ -79,22 +79,30 @@ pub fn Session.respond(edit self, line: Str) -> Text {
 pub fn Session.screen(self) -> Text { "{view.board(@game(), @style)}\n\n{@status()}" }
 
 fn Session.status(self) -> Text {
-  if @game().is_won() {
-    won = "You won, in {@moves_made().with_noun("move", "moves")}!"
-    if @game().boat.size == 1 { return won }
-    needed = @playthrough.turns.map(turn => turn.game.cards_aboard()).max() else 0
-    if needed > @game().boat.size {
-      return "{won}\nYou needed {needed} seats, and finished with {@game().boat.size}."
-    }
+  if @game().is_won() { victory(@playthrough) } else { progress(@game()) }
+}
 
-    return "{won}\nYou needed {needed} of {@game().boat.size} seats."
-  }
-
-  left = "{@game().cards_left().with_noun("card", "cards")} left"
-  if @game().legal_moves().is_empty() {
+fn progress(game: Game) -> Text {
+  left = "{game.cards_left().with_noun("card", "cards")} left"
+  if game.legal_moves().is_empty() {
     "{left}, and no moves. Try hint, undo or restart."
   } else {
     "{left}."
+  }
+}
+
+fn victory(playthrough: Playthrough) -> Text {
+  won = "You won, in {playthrough.turns.size.with_noun("move", "moves")}!"
+  if playthrough.game.boat.size == 1 { won } else { "{won}\n{seats_needed(playthrough)}" }
+}
+
+fn seats_needed(playthrough: Playthrough) -> Text {
+  seats = playthrough.game.boat.size
+  needed = playthrough.turns.map(turn => turn.game.cards_aboard()).max() else 0
+  if needed > seats {
+    "You needed {needed} seats, and finished with {seats}."
+  } else {
+    "You needed {needed} of {seats} seats."
   }
 }
 
@@ -139,18 +147,18 @@ fn Session.go_back_to(edit self, moves_made: Size) -> Text {
     identical(self, old self)
   }
 
-  if @playthrough.can_go_back_to(moves_made) {
-    @playthrough.go_back_to(moves_made)
-  } else if moves_made < @moves_made() {
-    earlier = @playthrough.turns[moves_made].game
-    further = @playthrough.turns[..moves_made].find_last_where(
-      turn => turn.game.fewest_seats() <= @game().boat.size
-    ) else panic("the deal's boat is empty")
-    remedies = "Type seats {earlier.fewest_seats()} first, or undo {@moves_made() - further}"
-    return "That would leave {last_passenger(earlier)}. {remedies} to go further back."
-  }
-
+  if moves_made >= @moves_made() { return @screen() }
+  if not @playthrough.can_go_back_to(moves_made) { return undo_refusal(@playthrough, moves_made) }
+  @playthrough.go_back_to(moves_made)
   @screen()
+}
+
+// Names the card whose seat has gone, and the two ways round it.
+fn undo_refusal(playthrough: Playthrough, moves_made: Size) -> Text {
+  earlier = playthrough.turns[moves_made].game
+  further = playthrough.turns.size - playthrough.latest_stop_before(moves_made)
+  remedies = "Type seats {earlier.fewest_seats()} first, or undo {further} to go further back."
+  "That would leave {last_passenger(earlier)}. {remedies}"
 }
 
 const seats_usage = "Type seats and a number from 1 to {max_seats}."
@@ -226,12 +234,16 @@ fn only_pile(game: Game, from: Source) -> Target {
 }
 
 const no_card = "There's no card there."
+const boat_is_full = "The boat is full."
 
 fn explained(game: Game, move: Move, refusal: Refusal) -> Text {
   match refusal {
     :no_card => no_card
-    :already_aboard if game.boat.size > 1 => "That card is already in the boat."
-    :boat_is_full | :already_aboard => "The boat is full."
+    :boat_is_full => boat_is_full
+    // A card that's aboard fills a one-seat boat, so that game needs only one reply for a move that
+    // the boat can't take. A larger boat may still have room.
+    :already_aboard if game.boat.size == 1 => boat_is_full
+    :already_aboard => "That card is already in the boat."
     :wrong_rank => {
       ranks = if move.to == :flood { game.flood_ranks() } else { game.ebb_ranks() }
       "The {move.to.name} takes only {view.either_rank(ranks)}."

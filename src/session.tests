@@ -149,15 +149,13 @@ test "a player with no moves is told so" {
 }
 
 test "a player has no moves only if no seat can take a card or play one" {
-  var session = new_session(2), game = game_of(5, 12, ["29"]).with_seats(2)
-  (second_seat, status) = each(
-    (none, "3 cards left."),
-    (some(spade(6)), "4 cards left."),
-    (some(spade(7)), "4 cards left, and no moves. Try hint, undo or restart."),
-  )
-  game.boat = [spade(9), second_seat]
-  session.playthrough = Playthrough.new(game)
-  expect session.status() == status
+  var game = game_of(5, 12, ["29"]).with_seats(2)
+  game.boat[0] = spade(9)
+  expect progress(game) == "3 cards left."
+  game.boat[1] = spade(6)
+  expect progress(game) == "4 cards left."
+  game.boat[1] = spade(7)
+  expect progress(game) == "4 cards left, and no moves. Try hint, undo or restart."
 }
 
 test "a win with a larger boat says the most cards that were aboard at once" {
