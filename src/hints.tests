@@ -14,10 +14,10 @@ fn small_win(seed: u64, seats: Int, edit solver: Solver) -> Win {
 }
 
 // It takes over the dealer's dead ends, as it does in a real game.
-fn new_game(seed: u64, seats: Int, budget: Int) -> (Adviser, Playthrough) {
+fn small_game_and_adviser(seed: u64, seats: Int, budget: Int) -> (Game, Adviser) {
   var solver = Solver.new(12)
   dealt = small_win(seed, seats, edit solver)
-  (Adviser.new(dealt, solver, budget), Playthrough.new(dealt.game))
+  (dealt.game, Adviser.new(dealt, solver, budget))
 }
 
 fn playthrough_of(deal: Game, moves: [Move]) -> Playthrough {
@@ -37,6 +37,46 @@ fn Playthrough.up_to(self, moves_made: Int) -> Playthrough {
   var earlier = @with_seats(4)
   earlier.go_back_to(moves_made)
   earlier.with_seats(@turns[moves_made].game.boat.size)
+}
+
+// Returns each point along it at which a hint could be asked for.
+fn Playthrough.stages(self) -> List<Playthrough> {
+  var stages = List.filled_by(@turns.size, at => @up_to(at))
+  if not @game.is_won() { stages.push(self) }
+  stages
+}
+
+// A move to the boat is among a player's choices one time in `odds`, or if there's no other.
+table BoatUse | odds: Int {
+  // This soon fills the boat and loses, which gives hints a way back to find.
+  freely      | 1
+  // This gets further, by lines that often need several seats.
+  sometimes   | 4
+  // This lets the boat empty again, so that a smaller one fits.
+  seldom      | 8
+}
+
+// Plays from the deal at random, and stops early only if no move is left.
+fn random_play(
+  deal: Game,
+  edit generator: random.Rng,
+  boat_use: BoatUse,
+  changes_seats: Bool = false,
+  most_moves: Int = 100,
+) -> Playthrough {
+  var playthrough = Playthrough.new(deal)
+  for _ in 0..most_moves {
+    if changes_seats {
+      playthrough.change_seats(max(playthrough.game.fewest_seats(), 1 + generator.below(4)))
+    }
+
+    moves = playthrough.game.legal_moves()
+    preferred = moves.filter(move => move.to != :boat or generator.below(boat_use.odds) == 0)
+    move = generator.choice(preferred) else generator.choice(moves) else break
+    playthrough.play(move)
+  }
+
+  playthrough
 }
 
 // Tries every number of moves to undo, and returns those that leave a win with the present boat.
@@ -60,60 +100,88 @@ fn expect_true(hint: Hint, playthrough: Playthrough, edit known: Map<Game, Bool>
   if hint is :lost_within(back) | :unsure(back) { expect ways.has(back) }
 }
 
-// Plays at random until no move is left, and asks for a hint before each.
-fn wander(seed: u64, seats: Int, budget: Int, check: fn(Hint, Playthrough)) {
-  var (adviser, playthrough) = new_game(seed, seats, budget)
-  var generator = random.new(seed)
-  while not playthrough.game.is_won() {
-    check(adviser.hint(playthrough), playthrough)
-    move = generator.choice(playthrough.game.legal_moves()) else break
-    playthrough.play(move)
+// Asks for a hint at each stage in turn, expects it to be true, and returns them all.
+fn true_hints(edit adviser: Adviser, stages: [Playthrough]) -> List<Hint> {
+  var known = Map<Game, Bool>(), hints = List<Hint>()
+  for stage in stages {
+    hint = adviser.hint(stage)
+    expect_true(hint, stage, edit known)
+    hints.push(hint)
   }
+
+  hints
 }
 
+fn true_hints_with_one_boat(seed: u64, seats: Int, budget: Int) -> List<Hint> {
+  var (deal, adviser) = small_game_and_adviser(seed, seats, budget)
+  var generator = random.new(seed)
+  true_hints(edit adviser, random_play(deal, edit generator, :freely).stages())
+}
+
+// The boat keeps changing, and at each stage there's a hint with each size that fits.
+fn true_hints_with_every_boat(seed: u64, budget: Int) -> List<Hint> {
+  var (deal, adviser) = small_game_and_adviser(seed, 4, budget)
+  var generator = random.new(seed), stages = List<Playthrough>()
+  for stage in random_play(deal, edit generator, :seldom, changes_seats: true).stages() {
+    for seats in stage.game.fewest_seats()..=4 { stages.push(stage.with_seats(seats)) }
+  }
+
+  true_hints(edit adviser, stages)
+}
+
+fn is_exact(hint: Hint) -> Bool { hint is :play(_) | :lost(_) }
+
 test "a hint keeps the win, or names the very move that lost it" (seed: u64) {
-  var known = Map<Game, Bool>()
-  wander(seed, each(1..=4), 1_000_000_000, (hint, playthrough) => {
-    expect_true(hint, playthrough, edit known)
-    expect hint is :play(_) | :lost(_)
-  })
+  expect true_hints_with_one_boat(seed, each(1..=4), 1_000_000_000).all(is_exact)
 }
 
 test "with too small a budget, what a hint says is still true" (seed: u64) {
-  var known = Map<Game, Bool>()
-  wander(seed, each(1..=4), each(0, 5, 20), (hint, playthrough) => {
-    expect_true(hint, playthrough, edit known)
-  })
+  _ = true_hints_with_one_boat(seed, each(1..=4), each(0, 5, 20))
+}
+
+test "whatever boats came before, a hint is exact for the present one" (seed: u64) {
+  expect true_hints_with_every_boat(seed, 1_000_000_000).all(is_exact)
+}
+
+test "whatever boats came before, what a hint says on a small budget is true" (seed: u64) {
+  _ = true_hints_with_every_boat(seed, each(0, 2, 5))
 }
 
 // Each hint has its own budget here, since a real game's positions differ widely in their cost.
 test "as play goes on, no hint goes back past a game that an earlier one vouched for" (seed: u64) {
-  var (adviser, playthrough) = new_game(seed, each(1..=4), 0)
+  var (deal, adviser) = small_game_and_adviser(seed, each(1..=4), 0)
   var generator = random.new(seed), safe_moves = 0
-  while generator.choice(playthrough.game.legal_moves()) is some(move) {
+  playthrough = random_play(deal, edit generator, :freely)
+  for made, turn in playthrough.turns {
     adviser.budget = [0, 5, 1_000_000][generator.below(3)]
-    kept_moves = match adviser.hint(playthrough) {
-      :play(advised) => playthrough.turns.size + Int(move == advised)
-      :lost(back) | :lost_within(back) | :unsure(back) => playthrough.turns.size - back
+    kept_moves = match adviser.hint(playthrough.up_to(made)) {
+      :play(advised) => made + Int(turn.move == advised)
+      :lost(back) | :lost_within(back) | :unsure(back) => made - back
     }
 
     expect kept_moves >= safe_moves
     safe_moves = kept_moves
-    playthrough.play(move)
   }
 }
 
-test "following the hints wins, with no budget left for them" (seed: u64) {
-  var (adviser, playthrough) = new_game(seed, each(1..=4), 1_000_000)
-  playthrough.play(playthrough.game.legal_moves().last() else panic("it can be won"))
-  if adviser.hint(playthrough) is not :play(_) { return }
-  adviser.budget = 0
+// Fails unless each hint gives a move, and returns them.
+fn follow_hints(edit adviser: Adviser, start: Playthrough) -> List<Move> {
+  var playthrough = copy start, moves = List<Move>()
   while not playthrough.game.is_won() {
-    :play(move) = adviser.hint(playthrough) else panic("the win was lost")
+    :play(move) = adviser.hint(playthrough) else panic("a hint gave no move")
+    moves.push(move)
     playthrough.play(move)
   }
 
-  expect playthrough.game.cards_left() == 0
+  moves
+}
+
+test "following the hints wins, with no budget left for them" (seed: u64) {
+  var (deal, adviser) = small_game_and_adviser(seed, each(1..=4), 1_000_000)
+  playthrough = playthrough_of(deal, [deal.legal_moves().last() else panic("it can be won")])
+  if adviser.hint(playthrough) is not :play(_) { return }
+  adviser.budget = 0
+  expect played(playthrough.game, follow_hints(edit adviser, playthrough)).cards_left() == 0
 }
 
 // Once the ebb has fallen to the 4, the 6 and the 5 both have to wait for the 4 under them.
@@ -126,41 +194,6 @@ test "a game that's known to be lost with one seat is won with two" {
 
   var adviser = Adviser.new(dealt.with_seats(2), solver, 1000)
   expect adviser.hint(playthrough.with_seats(2)) == :play(from_column(1, :boat))
-}
-
-// Plays at random with a boat that keeps changing, and asks for a hint with each size that fits.
-fn wander_with_changes(seed: u64, budget: Int, check: fn(Hint, Playthrough)) {
-  var (adviser, playthrough) = new_game(seed, 4, budget)
-  var generator = random.new(seed)
-  while not playthrough.game.is_won() {
-    for seats in playthrough.game.fewest_seats()..=4 {
-      playthrough.change_seats(seats)
-      check(adviser.hint(playthrough), playthrough)
-    }
-
-    playthrough.change_seats(max(playthrough.game.fewest_seats(), 1 + generator.below(4)))
-
-    // Moves to the piles come first, or else the boat would hardly ever empty again.
-    moves = playthrough.game.legal_moves()
-    preferred = moves.filter(move => move.to != :boat or generator.below(8) == 0)
-    move = generator.choice(preferred) else generator.choice(moves) else break
-    playthrough.play(move)
-  }
-}
-
-test "whatever boats came before, a hint is exact for the present one" (seed: u64) {
-  var known = Map<Game, Bool>()
-  wander_with_changes(seed, 1_000_000_000, (hint, playthrough) => {
-    expect_true(hint, playthrough, edit known)
-    expect hint is :play(_) | :lost(_)
-  })
-}
-
-test "whatever boats came before, what a hint says on a small budget is true" (seed: u64) {
-  var known = Map<Game, Bool>()
-  wander_with_changes(seed, each(0, 2, 5), (hint, playthrough) => {
-    expect_true(hint, playthrough, edit known)
-  })
 }
 
 // The 8 strands any 7 that hasn't been played.
@@ -204,7 +237,7 @@ test "whatever follows a rescue, what a hint says with one seat is true" {
     var adviser = Adviser.new(rescued_deal(), Solver.new(4), budget)
     hint = adviser.hint(playthrough.with_seats(1))
     expect_true(hint, playthrough.with_seats(1), edit known)
-    if budget == 1000 { expect hint is :play(_) | :lost(_) }
+    if budget == 1000 { expect is_exact(hint) }
   }
 }
 
@@ -224,34 +257,16 @@ fn real_adviser(seed: u64) -> Adviser {
   }
 }
 
-// Makes a few moves at random with that many seats.
-fn opening(deal: Game, seats: Int, edit generator: random.Rng) -> Playthrough {
-  var playthrough = Playthrough.new(deal.with_seats(seats))
-  for _ in 0..=generator.below(6) {
-    moves = playthrough.game.legal_moves()
-    preferred = moves.filter(move => move.to != :boat or generator.below(8) == 0)
-    move = generator.choice(preferred) else generator.choice(moves) else break
-    playthrough.play(move)
-  }
-
-  playthrough
-}
-
-// Fails unless each hint gives a move, and returns them.
-fn follow_hints(edit adviser: Adviser, start: Playthrough) -> List<Move> {
-  var playthrough = copy start, moves = List<Move>()
-  while not playthrough.game.is_won() {
-    :play(move) = adviser.hint(playthrough) else panic("a hint gave no move")
-    moves.push(move)
-    playthrough.play(move)
-  }
-
-  moves
+// Returns from one to six random moves of the adviser's deal.
+fn opening(adviser: Adviser, seats: Int, edit generator: random.Rng) -> Playthrough {
+  deal = adviser.wins.solution.game.with_seats(seats)
+  length = 1 + generator.below(6)
+  random_play(deal, edit generator, :seldom, most_moves: length)
 }
 
 test "the hints follow a win of my boat, or else of the smallest that finds one" (seed: u64) {
   var adviser = real_adviser(seed), generator = random.new(seed)
-  playthrough = opening(adviser.wins.solution.game, each(2..=4), edit generator)
+  playthrough = opening(adviser, each(2..=4), edit generator)
   game = playthrough.game
   if adviser.wins.solution.resumed_at(game) is not none { return }
   for seats in [game.boat.size] + [1, 2, 3].filter(n => game.fewest_seats() <= n < game.boat.size) {
@@ -289,10 +304,10 @@ test "asking again gets as far as searching again with my boat, in one more hint
   for seed in 0..200 {
     var generator = random.new(u64(seed))
     dealt = real_adviser(1000 * u64(seed)).wins.solution
-    playthrough = opening(dealt.game, 2 + seed % 3, edit generator)
-    other = opening(dealt.game, playthrough.game.boat.size, edit generator)
-    searches = searches_needed(playthrough.game) else continue
     var adviser = Adviser.new(dealt, Solver.new(12), scant_budget)
+    playthrough = opening(adviser, 2 + seed % 3, edit generator)
+    other = opening(adviser, playthrough.game.boat.size, edit generator)
+    searches = searches_needed(playthrough.game) else continue
     var hints = 1, asks_about_other = takes_turns
     while adviser.hint(playthrough) is :unsure(_) {
       hints += 1
@@ -304,18 +319,6 @@ test "asking again gets as far as searching again with my boat, in one more hint
   }
 
   expect long_waits >= 5
-}
-
-// A game that's played at random with a boat that keeps changing, as far as it will go.
-fn random_walk(deal: Game, edit generator: random.Rng) -> Playthrough {
-  var walk = Playthrough.new(deal)
-  loop {
-    walk.change_seats(max(walk.game.fewest_seats(), 1 + generator.below(4)))
-    moves = walk.game.legal_moves()
-    preferred = moves.filter(move => move.to != :boat or generator.below(4) == 0)
-    move = generator.choice(preferred) else generator.choice(moves) else return walk
-    walk.play(move)
-  }
 }
 
 fn most_aboard(game: Game, moves: [Move]) -> Int {
@@ -375,8 +378,8 @@ test "once a hint has a win, the moves that led to it are part of it" (seed: u64
   dealt = Win.of(with_suits(spades.game) else return, spades.moves) else panic("suits don't matter")
   var adviser = Adviser.new(dealt, solver, 0)
   for _ in 0..3 {
-    walk = random_walk(dealt.game, edit generator)
-    reached = walk.up_to(generator.below(walk.turns.size))
+    whole = random_play(dealt.game, edit generator, :sometimes, changes_seats: true)
+    reached = whole.up_to(generator.below(whole.turns.size))
     adviser.budget = [0, 5, 1000][generator.below(3)]
     match adviser.hint(reached) {
       :play(_) => expect_moves_are_kept(adviser, reached)
