@@ -357,6 +357,8 @@ fn expect_moves_are_kept(adviser: Adviser, reached: Playthrough) {
 }
 
 // Gives each card of a rank its own suit, as in a real pack, unless there are too many of them.
+// The samples are all spades, so two seats could hold the same card. A hint may then name either
+// seat, but the test below expects the very move that was made.
 fn with_suits(game: Game) -> Game? {
   var suited = copy game, used = [0; 14]
   used[game.flood.rank] = 1
