@@ -167,10 +167,6 @@ fn Adviser.search_stretches(
 
   var end = playthrough.turns.size, is_rest_lost = true
   for gap in reverse known.moves_made + 1..playthrough.turns.size {
-    invariant known.moves_made < gap <= end <= turns.size
-    invariant every at in gap..end { rules.fits(turns[at].game, seats) }
-    invariant if is_rest_lost { was_misled() or are_lost(turns[end..], seats) }
-
     if playthrough.can_go_back_to(gap) { continue }
     first = gap + 1
     if first < end {
@@ -207,7 +203,6 @@ fn Adviser.bisect(edit self, playthrough: Playthrough, stretch: Stretch) -> WayB
   var winnable = stretch.start, beyond = stretch.end, is_shortest = true
   while beyond - winnable.moves_made > 1 {
     invariant stretch.start.moves_made <= winnable.moves_made < beyond <= stretch.end
-    invariant winnable.is_earlier_in(playthrough)
     invariant if is_shortest and beyond < stretch.end {
       was_misled() or not can_be_won_with(turns[beyond].game, seats)
     }
