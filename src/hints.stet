@@ -187,8 +187,7 @@ fn Adviser.search_stretches(
   Stretch { start: known, end, is_rest_lost }
 }
 
-// Returns the way back within one stretch. There a game that's lost stays lost, so a few searches
-// do.
+// Within a stretch, a game that's lost stays lost, so a few searches find the last that's winnable.
 fn Adviser.bisect(edit self, playthrough: Playthrough, stretch: Stretch) -> WayBack {
   spec turns = playthrough.turns
   spec seats = playthrough.game.boat.size

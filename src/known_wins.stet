@@ -28,6 +28,8 @@ pub spec fn WinnablePoint.is_earlier_in(self, playthrough: Playthrough) -> Bool 
 }
 
 pub fn KnownWins.new(dealt: Win) -> KnownWins {
+  claim result.solution.moves == dealt.moves
+
   KnownWins { solution: dealt.with_seats(max_seats) }
 }
 
@@ -40,8 +42,7 @@ pub fn KnownWins.resumed_at(self, game: Game) -> Win? {
   known
 }
 
-// Returns the latest point that the player can go back to, and that one of these wins passes
-// through.
+// Returns the latest point on one of these wins that the player can go back to.
 pub fn KnownWins.latest_point(self, playthrough: Playthrough) -> WinnablePoint {
   claim result.is_earlier_in(playthrough)
 
@@ -57,8 +58,7 @@ pub fn KnownWins.latest_point(self, playthrough: Playthrough) -> WinnablePoint {
 
 pub fn KnownWins.keep_found(edit self, win: Win) { @found = win.with_seats(max_seats) }
 
-// A hint's win starts at the present game if it gives a move, and earlier if it sends the player
-// back.
+// The point is the present game if the hint gives a move, and an earlier one if it says to undo.
 pub fn KnownWins.keep_advised(edit self, playthrough: Playthrough, point: WinnablePoint) {
   proved require playthrough.deal() == @solution.game
   proved require playthrough.has_reached(point.moves_made, point.win.game)

@@ -12,6 +12,8 @@ pub fn Playthrough.new(deal: Game) -> Playthrough { Playthrough { game: deal, tu
 
 // Returns the game as it was dealt, but with the largest boat, which has room for every move since.
 pub fn Playthrough.deal(self) -> Game {
+  claim result == resized(@turns.first()?.game else @game, max_seats)
+
   if @turns.first() is some(turn) {
     turn.game.with_seats(max_seats)
   } else {
